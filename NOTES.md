@@ -1,0 +1,19 @@
+# Notes
+
+## Open questions about the spec
+- **How is lettering found?** The spec doesn't say. A guess could miss some, so the user marks it in
+  a mask (`--protect`). Lettering that isn't marked is treated like any other dots.
+- **Which way does a run go?** A laser may scan either way, so the limit holds along rows and along
+  columns. Diagonals don't count.
+- **What is the fabric limit?** It depends on the cloth, so `--max-run` has no default.
+- **What if the original already has a run over the limit?** It's accepted, since the spec only
+  forbids creating one. Such a run may shrink or be split, and it never gains a dot.
+
+## Rules that must always hold
+1. Each tile has exactly as many burned dots as it had in my original.
+2. A dot that's newly burned is never part of a run that's longer than the fabric limit.
+3. No dot in a protected area changes.
+4. Seen blurred, no spot is darker or lighter than in my original by more than the tolerance.
+5. The packed file is never larger than the same coder's lossless version of my original.
+6. The packed file unpacks to exactly the pattern that was checked, and a damaged one is refused.
+7. My input files are never overwritten.
