@@ -1,0 +1,55 @@
+// A grid of burns and gaps, stored at one bit for each dot.
+
+// The packed format keeps a side in 32 bits, and the area has to fit in an Int.
+pub type Side = Int where 1 <= it < 1 << 31
+
+// The rows run from the top, and each is padded with gaps to whole bytes. A byte's highest bit is
+// its leftmost dot, and 1 is a burn. That's also the layout of a binary PBM file.
+pub type Pattern {
+  pub readonly width: Side,
+  pub readonly height: Side,
+  pub readonly bits: List<u8>,
+} where bits.size == row_size(width) * height
+
+// Returns how many bytes a row of this many dots takes.
+pub fn row_size(width: Side) -> Size { (width + 7) / 8 }
+
+pub fn Pattern.blank(width: Side, height: Side) -> Pattern {
+  Pattern { width, height, bits: List.filled(row_size(width) * height, u8(0)) }
+}
+
+// Whatever the rows' padding holds is ignored.
+pub fn Pattern.from_bits(width: Side, height: Side, take bits: List<u8>) -> Pattern {
+  require bits.size == row_size(width) * height
+
+  stride = row_size(width)
+  last_dots = u8(0xff) <<% (stride * 8 - width)
+  for y in 0..height { bits[y * stride + stride - 1] &= last_dots }
+  Pattern { width, height, bits }
+}
+
+pub fn Pattern.has(self, x: Int, y: Int) -> Bool { 0 <= x < @width and 0 <= y < @height }
+
+pub fn Pattern.is_same_size(self, other: Pattern) -> Bool {
+  @width == other.width and @height == other.height
+}
+
+// Everything beyond the edges is a gap.
+pub fn Pattern.is_burned(self, x: Int, y: Int) -> Bool {
+  @has(x, y) and (@bits[y * row_size(@width) + x / 8] >> (7 - x % 8)) & 1 == 1
+}
+
+pub fn Pattern.flip(edit self, x: Int, y: Int) {
+  require @has(x, y)
+
+  @bits[y * row_size(@width) + x / 8] ^= u8(0x80) >> (x % 8)
+}
+
+// Returns a row's bytes, or no bytes for a row beyond the edges.
+pub fn Pattern.row(self, y: Int) -> [u8] {
+  stride = row_size(@width)
+  if 0 <= y < @height { @bits[y * stride..(y + 1) * stride] } else { @bits[..0] }
+}
+
+// Returns eight dots of a row, which are gaps beyond its ends.
+pub fn byte_at(row: [u8], index: Int) -> u8 { row.get(index) else 0 }

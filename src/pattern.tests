@@ -1,0 +1,18 @@
+import ./samples { drawn }
+
+test "the highest bit is the leftmost dot, and rows are padded" {
+  expect drawn("#.......# .#......#").bits == [0x80, 0x80, 0x40, 0x80]
+}
+
+test "padding is cleared" {
+  expect Pattern.from_bits(3, 2, [0xff, 0x5f]) == drawn("### .#.")
+  expect Pattern.from_bits(8, 1, [0xff]) == drawn("########")
+}
+
+test "everything beyond the edges is a gap" {
+  pattern = drawn("######## ########")
+  expect pattern.is_burned(0, 0) and pattern.is_burned(7, 1)
+  (x, y) = each((-1, 1), (8, 0), (0, -1), (0, 2))
+  expect not pattern.is_burned(x, y)
+  expect pattern.row(-1).is_empty() and pattern.row(2).is_empty()
+}

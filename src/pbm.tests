@@ -1,0 +1,30 @@
+import ./samples { SmallSide, drawn, noise }
+
+test "the text form, with comments" {
+  expect parse("P1 # a comment\n3 2# another\n1 0 1\n# a third\n010\n") == drawn("#.# .#.")
+}
+
+test "the binary form, whose dots may look like spaces or comments" {
+  expect parse("P4\n8 2\n #") == drawn("..#..... ..#...##")
+  expect parse("P4\n# a comment\n8 1\n#\n") == drawn("..#...##")
+  expect format(drawn("..#..... ..#...##")) == "P4\n8 2\n #".bytes
+}
+
+test "what's written reads back" (width: SmallSide, height: SmallSide, seed: Int) {
+  pattern = noise(width, height, 128, seed)
+  expect parse(format(pattern)) == pattern
+}
+
+test "bad files are refused" {
+  expect parse(each("", "P", "P5 1 1 255 a")) fails :not_pbm
+  expect parse(
+    "P4 1 {each("", "0", "-1", "1x", "2147483648", "99999999999999999999")} a"
+  ) fails :bad_size
+  expect parse("P1 2 1 1 2") fails :bad_dot
+}
+
+test "a file has to have just the dots that its header gives" {
+  expect parse(each("P4 9 1", "P4 9 1 a", "P1 2 1 1   ")) fails :truncated
+  expect parse("P{each(1, 4)} 2147483647 2147483647 0") fails :truncated
+  expect parse(each("P4 8 1 ab", "P1 1 1 1 0")) fails :extra_data
+}
