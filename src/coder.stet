@@ -1,0 +1,90 @@
+// A binary arithmetic coder, and the adaptive predictions that drive it.
+//
+// Both sides keep an interval of 32-bit numbers, `low..=high`. Each dot splits it by the chance of
+// a burn, and a burn takes the lower part. Once the two ends agree on their top byte, that byte is
+// written and shifted out, so there's never a carry. The last four bytes are `low`.
+
+// The chance of a burn, in 65,536ths. Either kind of dot can be coded at any chance.
+pub type Chance = u16
+
+pub type OutOfBytes {}
+
+// After this many dots, a prediction starts to forget, so that it follows the local shade.
+const memory = 127
+
+// How far a prediction moves toward each dot, in 65,536ths, by how many it has seen.
+const rates: List<u32> = List.filled_by(memory + 1, seen => u32(2 * 65_536 / (2 * seen + 3)))
+
+// A running estimate of the chance of a burn. It keeps 32 bits so that small steps aren't lost.
+pub type Prediction { fine_chance: u32 = 1 << 31, seen: u8 where it <= memory = 0 }
+
+pub fn Prediction.chance(self) -> Chance { u16(@fine_chance >> 16) }
+
+pub inline fn Prediction.learn(edit self, is_burn: Bool) {
+  target = Int(is_burn) * 0xffff_ffff
+  @fine_chance = u32(@fine_chance + (((target - @fine_chance) * rates[@seen]) >> 16))
+  @seen = min(@seen + 1, memory)
+}
+
+type Interval { low: u32 = 0, high: u32 = 0xffff_ffff }
+
+// Returns the last number of the part that stands for a burn.
+inline fn Interval.split(self, chance: Chance) -> u32 {
+  @low + u32((u64(@high - @low) * chance) >> 16)
+}
+
+// Masks choose the part, since a branch on the dot would often be mispredicted.
+inline fn Interval.narrow(edit self, split: u32, is_burn: Bool) {
+  if_burn = u32(0) -% u32(is_burn)
+  @high = (split & if_burn) | (@high & ~if_burn)
+  @low = (@low & if_burn) | ((split + 1) & ~if_burn)
+}
+
+inline fn Interval.has_settled_byte(self) -> Bool { (@low ^ @high) >> 24 == 0 }
+
+inline fn Interval.shift(edit self) {
+  @low = @low <<% 8
+  @high = (@high <<% 8) | 0xff
+}
+
+pub type Encoder { interval: Interval, output: List<u8> }
+
+pub fn Encoder.new() -> Encoder { Encoder { interval: Interval {}, output: [] } }
+
+pub inline fn Encoder.put(edit self, is_burn: Bool, chance: Chance) {
+  @interval.narrow(@interval.split(chance), is_burn)
+  while @interval.has_settled_byte() {
+    @output.push(u8(@interval.low >> 24))
+    @interval.shift()
+  }
+}
+
+pub fn Encoder.finish(take self) -> List<u8> {
+  @output.put_be32(@interval.low)
+  @output
+}
+
+// `code` holds the four bytes of input that line up with the interval.
+pub type Decoder { interval: Interval, code: u32, rest: [u8] }
+
+pub fn Decoder.new(input: [u8]) -> Decoder fails OutOfBytes {
+  code = input.be32(0) else fail OutOfBytes {}
+  Decoder { interval: Interval {}, code, rest: input[4..] }
+}
+
+pub inline fn Decoder.get(edit self, chance: Chance) -> Bool fails OutOfBytes {
+  split = @interval.split(chance)
+  is_burn = @code <= split
+  @interval.narrow(split, is_burn)
+  while @interval.has_settled_byte() {
+    byte = @rest.first() else fail OutOfBytes {}
+    @rest = @rest[1..]
+    @code = (@code <<% 8) | byte
+    @interval.shift()
+  }
+
+  is_burn
+}
+
+// After the last dot, a decoder has read just what the encoder wrote.
+pub fn Decoder.is_at_end(self) -> Bool { @rest.is_empty() }
