@@ -16,7 +16,9 @@ const memory = 127
 const rates: List<u32> = List.filled_by(memory + 1, seen => u32(2 * 65_536 / (2 * seen + 3)))
 
 // A running estimate of the chance of a burn. It keeps 32 bits so that small steps aren't lost.
-pub type Prediction { fine_chance: u32 = 1 << 31, seen: u8 where it <= memory = 0 }
+pub type Prediction { fine_chance: u32, seen: u8 where it <= memory }
+
+pub fn Prediction.new() -> Prediction { Prediction { fine_chance: 1 << 31, seen: 0 } }
 
 pub fn Prediction.chance(self) -> Chance { u16(@fine_chance >> 16) }
 

@@ -33,7 +33,7 @@ test "input that's cut short is noticed" (dots: List<(Bool, Chance)>) {
 }
 
 test "a prediction settles near the share of burns, and forgets an old one" {
-  var prediction = Prediction {}
+  var prediction = Prediction()
   for i in 0..1000 { prediction.learn(i % 4 == 0) }
   expect 16_000 < prediction.chance() < 16_800
   for _ in 0..2000 { prediction.learn(false) }
