@@ -36,7 +36,16 @@ pub fn Pattern.is_same_size(self, other: Pattern) -> Bool {
 
 // Everything beyond the edges is a gap.
 pub fn Pattern.is_burned(self, x: Int, y: Int) -> Bool {
+  claim result == @has_burn(x, y)
+
   @has(x, y) and (@bits[y * row_size(@width) + x / 8] >> (7 - x % 8)) & 1 == 1
+}
+
+// What claims mean by a burn.
+pub spec fn Pattern.has_burn(self, x: Int, y: Int) -> Bool {
+  if x < 0 or x >= @width or y < 0 or y >= @height { return false }
+  byte = @bits.get(y * ((@width + 7) / 8) + x / 8) else 0
+  (byte >> (7 - x % 8)) & 1 == 1
 }
 
 pub fn Pattern.flip(edit self, x: Int, y: Int) {
