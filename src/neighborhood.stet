@@ -5,8 +5,11 @@
 //    2  1  0          Bit 0 is the dot itself.
 import ./pattern { Pattern, byte_at, row_size }
 
-pub const size = 13
-pub const count = 1 << size
+// Where each bit's dot is, as a step right and a step down from the dot itself.
+pub const places: List<(Int, Int)> =
+  [(0, 0), (-1, 0), (-2, 0)] + List.filled_by(10, i => (2 - i % 5, -1 - i / 5))
+
+pub const count = 1 << 13
 
 pub type Neighborhood = u16 where it < count
 

@@ -1,23 +1,12 @@
 import ./samples { SmallSide, noise }
 
-// The place of each bit relative to the dot, from bit 0 up, as in the module's diagram.
-const places = [
-  (0, 0),
-  (-1, 0),
-  (-2, 0),
-  (2, -1),
-  (1, -1),
-  (0, -1),
-  (-1, -1),
-  (-2, -1),
-  (2, -2),
-  (1, -2),
-  (0, -2),
-  (-1, -2),
-  (-2, -2),
-]
+test "the places match the diagram" {
+  expect places[..3] == [(0, 0), (-1, 0), (-2, 0)]
+  expect places[3..8] == [(2, -1), (1, -1), (0, -1), (-1, -1), (-2, -1)]
+  expect places[8..] == [(2, -2), (1, -2), (0, -2), (-1, -2), (-2, -2)]
+}
 
-test "neighborhoods match the diagram" (width: SmallSide, height: SmallSide, seed: Int) {
+test "each bit is the dot at its place" (width: SmallSide, height: SmallSide, seed: Int) {
   pattern = noise(width, height, 128, seed)
   for y in 0..height {
     var found = List<Neighborhood>()
