@@ -2,20 +2,35 @@
 import cli
 import io
 import system
+import ./nudge { Passes }
 import ./packed
-import ./pattern { Pattern }
+import ./pattern { Pattern, Side }
 import ./pbm
+import ./report
+import ./rules { Limits, Percent }
+import ./shrink
 
 // Makes laser fading patterns smaller. Patterns are PBM files, in which black is a burn.
 type Command =
-  | pack(pattern: cli.File, Output)   // pack a pattern exactly as it is
-  | unpack(packed: cli.File, Output)  // turn a packed pattern back into a PBM file
+  | shrink(pattern: cli.File, ShrinkOptions)  // nudge a pattern's dots, and pack it
+  | pack(pattern: cli.File, Output)           // pack a pattern exactly as it is
+  | unpack(packed: cli.File, Output)          // turn a packed pattern back into a PBM file
+
+data ShrinkOptions {
+  out: cli.File,           // where to write the packed pattern
+  max_run: Side,           // the most burns in a row or a column that the fabric can take
+  protect: cli.File?,      // a PBM file of the same size, black where nothing may change
+  tile: Side = 8,          // the side of the tiles that keep their number of burns
+  tolerance: Percent = 5,  // how many percent the blurred view may change at any dot
+  passes: Passes = 12,     // how many times to go over the pattern
+}
 
 data Output {
   out: cli.File,  // where to write the result
 }
 
 Command is cli.Cli
+ShrinkOptions is cli.Cli { out as "-o --out" }
 Output is cli.Cli { out as "-o --out" }
 
 // Each case holds the message for the user.
@@ -40,6 +55,7 @@ fn report_error(exit_code: u8, message: Str) -> u8 {
 
 fn run(command: Command) fails Failure {
   match command {
+    :shrink(input, options) => run_shrink(input, options)
     :pack(input, output) => {
       check_distinct(output.out, input)
       write(output.out, packed.pack(read_pattern(input)))
@@ -48,6 +64,20 @@ fn run(command: Command) fails Failure {
       check_distinct(output.out, input)
       write(output.out, pbm.format(read_packed(input)))
     }
+  }
+}
+
+fn run_shrink(input: cli.File, options: ShrinkOptions) fails Failure {
+  check_distinct(options.out, input)
+  if options.protect is some(file) { check_distinct(options.out, file) }
+
+  original = read_pattern(input)
+  mask = read_mask(options.protect, original)
+  limits = Limits { tile: options.tile, max_run: options.max_run, tolerance: options.tolerance }
+  shrunk = shrink.shrink(original, mask, limits, options.passes)
+  write(options.out, shrunk.file)
+  io.write_stdout(report.describe(original, mask, shrunk)) catch e {
+    fail :write_failed(e.unquoted())
   }
 }
 
@@ -62,6 +92,18 @@ fn check_distinct(output: cli.File, other: cli.File) fails Failure {
 fn read_pattern(file: cli.File) -> Pattern fails Failure {
   contents = read(file)
   pbm.parse(contents) catch problem { fail :bad_input("{file.text()}: {problem.message}") }
+}
+
+fn read_mask(named: cli.File?, original: Pattern) -> Pattern fails Failure {
+  file = named else return Pattern.blank(original.width, original.height)
+  mask = read_pattern(file)
+  if not mask.is_same_size(original) {
+    fail :bad_input(
+      "{file.text()}: it's {mask.size_text()}, but the pattern is {original.size_text()}"
+    )
+  }
+
+  mask
 }
 
 fn read_packed(file: cli.File) -> Pattern fails Failure {

@@ -2,6 +2,7 @@
 import server/scenarios {
   CommandResult, check_all_or_nothing, read_file, read_file_bytes, run_command, write_file,
 }
+import ./samples { noise, pattern_by }
 
 const small_pattern = "P1 8 2 01000001 01000010"
 
@@ -50,4 +51,48 @@ test "an output that can't be written is reported" with scenarios {
 
 test "whatever fails, a packed file is whole or absent" with scenarios {
   with_tool(() => check_all_or_nothing("pack in.pbm -o out.dbp"))
+}
+
+test "shrink writes a smaller file that keeps the limits it's given" with scenarios {
+  (original, mask) = (noise(64, 48, 80, 1), pattern_by(64, 48, (x, _) => x < 8))
+  with_tool(() => {
+    write_file("noise.pbm", pbm.format(original))
+    write_file("mask.pbm", pbm.format(mask))
+    options = "--protect mask.pbm --max-run 2 --tile 5 --tolerance 3 --passes 2"
+    ran = run_command("shrink noise.pbm -o out.dbp {options}")
+    expect ran.exit_code == 0 and ran.stderr == ""
+
+    file = read_file_bytes("out.dbp") else panic("the command succeeded")
+    lossless_size = packed.pack(original).size
+    expect file.size < lossless_size
+    expect ran.stdout.contains("lossless   {lossless_size} bytes\npacked     {file.size} bytes\n")
+    limits = Limits { tile: 5, max_run: 2, tolerance: 3 }
+    expect rules.broken_rule(original, packed.unpack(file), mask, limits) is none
+  })
+}
+
+test "shrink refuses a mask of another size, and won't overwrite an input" with scenarios {
+  with_tool(() => {
+    write_file("mask.pbm", "P1 1 1 0")
+    command = "shrink in.pbm --max-run 4 --protect mask.pbm"
+    expect run_command("{command} -o out")
+      == refused(1, "mask.pbm: it's 1 x 1, but the pattern is 8 x 2")
+    input = each("in.pbm", "mask.pbm")
+    expect run_command("{command} -o {input}")
+      == refused(2, "writing {input} would overwrite {input}")
+  })
+}
+
+test "shrink needs the fabric limit, and numbers that make sense" with scenarios {
+  with_tool(() => {
+    options = each(
+      "",
+      "--max-run 0",
+      "--max-run 4 --tile 0",
+      "--max-run 4 --tolerance 101",
+      "--max-run 4 --passes 0",
+    )
+    expect run_command("shrink in.pbm -o out {options}").exit_code == 2
+    expect read_file_bytes("out") is none
+  })
 }

@@ -34,6 +34,10 @@ pub fn Pattern.is_same_size(self, other: Pattern) -> Bool {
   @width == other.width and @height == other.height
 }
 
+pub fn Pattern.size_text(self) -> Text { "{@width} x {@height}" }
+
+pub fn Pattern.burn_count(self) -> Int { @bits.sum(byte => byte.count_ones()) }
+
 // Everything beyond the edges is a gap.
 pub fn Pattern.is_burned(self, x: Int, y: Int) -> Bool {
   claim result == @has_burn(x, y)

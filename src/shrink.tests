@@ -1,0 +1,108 @@
+import sim
+import tasks
+import ./blur
+import ./samples { SmallSide, drawn, noise, pattern_by }
+
+type Tight = Int where 1 <= it <= 9
+
+const usual = Limits { tile: 8, max_run: 6, tolerance: 5 }
+
+fn no_mask(pattern: Pattern) -> Pattern { Pattern.blank(pattern.width, pattern.height) }
+
+// The spec's rules, written from its words and with none of the program's own checks.
+fn expect_spec(original: Pattern, mask: Pattern, limits: Limits, shrunk: Shrunk) {
+  nudged = packed.unpack(shrunk.file)
+  expect shrunk.file.size <= packed.pack(original).size
+
+  var gained_by_tile = Map<(Int, Int), Int>()
+  for y in 0..original.height {
+    for x in 0..original.width {
+      gained = Int(nudged.is_burned(x, y)) - Int(original.is_burned(x, y))
+      if gained == 0 { continue }
+      expect not mask.is_burned(x, y)
+      gained_by_tile.get_or_insert((x / limits.tile, y / limits.tile), 0) += gained
+      if gained < 0 { continue }
+
+      too_long = "#".repeat(limits.max_run + 1)
+      expect not line(limits.max_run, i => nudged.is_burned(x + i, y)).contains(too_long)
+      expect not line(limits.max_run, i => nudged.is_burned(x, y + i)).contains(too_long)
+    }
+  }
+
+  expect gained_by_tile.all((_, gained) => gained == 0)
+  expect blur.largest_drift(original, nudged) * 100 <= limits.tolerance * 625
+}
+
+fn line(reach: Int, is_burned: fn(Int) -> Bool) -> Text {
+  var drawing = ""
+  for i in -reach..=reach {
+    drawing.push(if is_burned(i) { '#' } else { '.' })
+  }
+
+  drawing
+}
+
+test "any small pattern keeps the spec's rules" (
+  width: SmallSide,
+  height: SmallSide,
+  darkness: u8,
+  seed: u8,
+  tile: Tight,
+  max_run: Tight,
+  tolerance: Tight,
+) {
+  (original, mask) = (noise(width, height, darkness, seed), noise(width, height, 30, Int(seed) + 1))
+  limits = Limits { tile, max_run, tolerance }
+  expect_spec(original, mask, limits, shrink(original, mask, limits, 3))
+}
+
+test "the rules hold where blocks meet, even if tiles straddle them" {
+  (width, height) = each((270, 20), (20, 270), (140, 140))
+  original = noise(width, height, 150, 1)
+  mask = pattern_by(width, height, (x, y) => (x + y) % 50 < 5)
+  limits = Limits { ..usual, tile: each(8, 7) }
+  shrunk = shrink(original, mask, limits, 3)
+  expect shrunk.file.size < shrunk.lossless_size
+  expect_spec(original, mask, limits, shrunk)
+}
+
+test "noise gets a fifth smaller" {
+  original = noise(200, 200, 50, 1)
+  shrunk = shrink(original, no_mask(original), usual, 8)
+  expect shrunk.file.size * 5 < shrunk.lossless_size * 4
+}
+
+test "with no room to move, the result is the lossless version" {
+  original = noise(40, 40, 100, 1)
+  (mask, limits) = each(
+    (pattern_by(40, 40, (_, _) => true), usual),
+    (no_mask(original), Limits { ..usual, tile: 1 }),
+    (no_mask(original), Limits { ..usual, tolerance: 0 }),
+  )
+  expect shrink(original, mask, limits, 3).file == packed.pack(original)
+}
+
+test "a proposal that's larger, or no smaller, is dropped" {
+  (original, proposed) = each(
+    (drawn("#."), drawn(".#")),
+    (pattern_by(40, 40, (x, _) => x % 2 == 0), noise(40, 40, 128, 1)),
+  )
+  shrunk = pack_best(original, proposed, no_mask(original), usual)
+  expect shrunk.pattern == original and shrunk.file == packed.pack(original)
+}
+
+test "a proposal that breaks a rule is never returned, however small it is" {
+  original = noise(40, 40, 128, 1)
+  blank = Pattern.blank(40, 40)
+  sim.allow_panics(1)
+  expect tasks.isolated(() => pack_best(original, blank, blank, usual)) fails tasks.StopReport {
+    ..,
+  }
+}
+
+test "the largest limits don't overflow" {
+  original = noise(100, 100, 200, 1)
+  limits = Limits { tile: 0x7fff_ffff, max_run: 0x7fff_ffff, tolerance: 100 }
+  shrunk = shrink(original, no_mask(original), limits, 2)
+  expect shrunk.file.size < shrunk.lossless_size
+}
