@@ -6,6 +6,7 @@ import ./nudge { Passes }
 import ./packed
 import ./pattern { Pattern, Side }
 import ./pbm
+import ./preview
 import ./report
 import ./rules { Limits, Percent }
 import ./shrink
@@ -18,6 +19,7 @@ type Command =
 
 data ShrinkOptions {
   out: cli.File,           // where to write the packed pattern
+  preview: cli.File,       // where to write a PNG picture of it, beside the original
   max_run: Side,           // the most burns in a row or a column that the fabric can take
   protect: cli.File?,      // a PBM file of the same size, black where nothing may change
   tile: Side = 8,          // the side of the tiles that keep their number of burns
@@ -68,13 +70,19 @@ fn run(command: Command) fails Failure {
 }
 
 fn run_shrink(input: cli.File, options: ShrinkOptions) fails Failure {
-  check_distinct(options.out, input)
-  if options.protect is some(file) { check_distinct(options.out, file) }
+  check_distinct(options.preview, options.out)
+  for output in [options.out, options.preview] {
+    check_distinct(output, input)
+    if options.protect is some(file) { check_distinct(output, file) }
+  }
 
   original = read_pattern(input)
   mask = read_mask(options.protect, original)
   limits = Limits { tile: options.tile, max_run: options.max_run, tolerance: options.tolerance }
   shrunk = shrink.shrink(original, mask, limits, options.passes)
+
+  // The packed file comes last, so that a run which fails to write leaves nothing new to burn.
+  write(options.preview, preview.draw(original, shrunk.pattern))
   write(options.out, shrunk.file)
   io.write_stdout(report.describe(original, mask, shrunk)) catch e {
     fail :write_failed(e.unquoted())
@@ -83,7 +91,12 @@ fn run_shrink(input: cli.File, options: ShrinkOptions) fails Failure {
 
 // Refuses an output that would overwrite another of the command's files.
 fn check_distinct(output: cli.File, other: cli.File) fails Failure {
-  is_same = io.is_same_file(output.path(), other.path()) catch e { fail :bad_usage(e.unquoted()) }
+  // The first test sees through hard links, and the second works on files that don't exist yet.
+  (first, second) = (output.path(), other.path())
+  is_same = (io.is_same_file(first, second) or io.is_within(first, second)) catch e {
+    fail :bad_usage(e.unquoted())
+  }
+
   if is_same {
     fail :bad_usage("writing {output.text()} would overwrite {other.text()}")
   }

@@ -59,7 +59,7 @@ test "shrink writes a smaller file that keeps the limits it's given" with scenar
     write_file("noise.pbm", pbm.format(original))
     write_file("mask.pbm", pbm.format(mask))
     options = "--protect mask.pbm --max-run 2 --tile 5 --tolerance 3 --passes 2"
-    ran = run_command("shrink noise.pbm -o out.dbp {options}")
+    ran = run_command("shrink noise.pbm -o out.dbp --preview out.png {options}")
     expect ran.exit_code == 0 and ran.stderr == ""
 
     file = read_file_bytes("out.dbp") else panic("the command succeeded")
@@ -68,18 +68,33 @@ test "shrink writes a smaller file that keeps the limits it's given" with scenar
     expect ran.stdout.contains("lossless   {lossless_size} bytes\npacked     {file.size} bytes\n")
     limits = Limits { tile: 5, max_run: 2, tolerance: 3 }
     expect rules.broken_rule(original, packed.unpack(file), mask, limits) is none
+    expect read_file_bytes("out.png") == preview.draw(original, packed.unpack(file))
   })
 }
 
-test "shrink refuses a mask of another size, and won't overwrite an input" with scenarios {
+test "shrink refuses a mask of another size" with scenarios {
   with_tool(() => {
     write_file("mask.pbm", "P1 1 1 0")
-    command = "shrink in.pbm --max-run 4 --protect mask.pbm"
-    expect run_command("{command} -o out")
+    expect run_command("shrink in.pbm --max-run 4 --protect mask.pbm -o out --preview p")
       == refused(1, "mask.pbm: it's 1 x 1, but the pattern is 8 x 2")
-    input = each("in.pbm", "mask.pbm")
-    expect run_command("{command} -o {input}")
-      == refused(2, "writing {input} would overwrite {input}")
+  })
+}
+
+test "neither of shrink's outputs can overwrite an input, or the other output" with scenarios {
+  with_tool(() => {
+    write_file("mask.pbm", small_pattern)
+    file = each("in.pbm", "mask.pbm", "new")
+    outputs = each("-o {file} --preview new", "-o new --preview {file}")
+    expect run_command("shrink in.pbm --max-run 4 --protect mask.pbm {outputs}")
+      == refused(2, "writing {file} would overwrite {file}")
+  })
+}
+
+test "if the preview can't be written, nor is the packed file" with scenarios {
+  with_tool(() => {
+    expect run_command("shrink in.pbm --max-run 4 -o out --preview missing/p")
+      == refused(3, "missing/p: no such file or folder")
+    expect read_file_bytes("out") is none
   })
 }
 
@@ -92,7 +107,7 @@ test "shrink needs the fabric limit, and numbers that make sense" with scenarios
       "--max-run 4 --tolerance 101",
       "--max-run 4 --passes 0",
     )
-    expect run_command("shrink in.pbm -o out {options}").exit_code == 2
+    expect run_command("shrink in.pbm -o out --preview p {options}").exit_code == 2
     expect read_file_bytes("out") is none
   })
 }
