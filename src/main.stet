@@ -84,9 +84,9 @@ fn run_shrink(input: cli.File, options: ShrinkOptions) fails Failure {
   // The packed file comes last, so that a run which fails to write leaves nothing new to burn.
   write(options.preview, preview.draw(original, shrunk.pattern))
   write(options.out, shrunk.file)
-  io.write_stdout(report.describe(original, mask, shrunk)) catch e {
-    fail :write_failed(e.unquoted())
-  }
+
+  // Either file may be standard output, so the report stays out of it.
+  io.print_error(report.describe(original, mask, shrunk))
 }
 
 // Refuses an output that would overwrite another of the command's files.

@@ -60,12 +60,12 @@ test "shrink writes a smaller file that keeps the limits it's given" with scenar
     write_file("mask.pbm", pbm.format(mask))
     options = "--protect mask.pbm --max-run 2 --tile 5 --tolerance 3 --passes 2"
     ran = run_command("shrink noise.pbm -o out.dbp --preview out.png {options}")
-    expect ran.exit_code == 0 and ran.stderr == ""
+    expect ran.exit_code == 0 and ran.stdout == ""
 
     file = read_file_bytes("out.dbp") else panic("the command succeeded")
     lossless_size = packed.pack(original).size
     expect file.size < lossless_size
-    expect ran.stdout.contains("lossless   {lossless_size} bytes\npacked     {file.size} bytes\n")
+    expect ran.stderr.contains("lossless   {lossless_size} bytes\npacked     {file.size} bytes\n")
     limits = Limits { tile: 5, max_run: 2, tolerance: 3 }
     expect rules.broken_rule(original, packed.unpack(file), mask, limits) is none
     expect read_file_bytes("out.png") == preview.draw(original, packed.unpack(file))

@@ -16,7 +16,6 @@ pub fn describe(original: Pattern, mask: Pattern, shrunk: Shrunk) -> Text {
     lossless   {amount(shrunk.lossless_size, "byte")}
     packed     {amount(shrunk.file.size, "byte")}
     saved      {amount(saved, "byte")} ({percent(saved, shrunk.lossless_size)})
-
     """
 }
 

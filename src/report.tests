@@ -15,6 +15,5 @@ test "the report, worked by hand" {
     lossless   2,250 bytes
     packed     1,500 bytes
     saved      750 bytes (33.3%)
-
     """
 }
