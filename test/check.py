@@ -1,0 +1,101 @@
+"""Helpers for the scripts: a second reading of the rules and the format, sharing no code with the
+program. A pattern is a width and a list of rows, each an integer whose top bit is its left dot."""
+import os
+import subprocess
+import sys
+import zlib
+
+WEIGHTS = [1, 2, 3, 4, 5, 4, 3, 2, 1]
+
+
+def run(arguments):
+    """Runs the built program, and returns what it wrote to standard output."""
+    command = [os.environ["PROGRAM"], *arguments.split()]
+    return subprocess.run(command, check=True, stdout=subprocess.PIPE).stdout
+
+
+def make_sample():
+    script = os.path.join(os.path.dirname(__file__), "..", "examples", "sample.py")
+    subprocess.run([sys.executable, script, "jeans.pbm", "lettering.pbm"], check=True)
+
+
+def read(path):
+    with open(path, "rb") as file:
+        return file.read()
+
+
+def parse_pbm(contents):
+    """Takes a binary file whose width is a multiple of 8."""
+    _, size, dots = contents.split(b"\n", 2)
+    width, height = map(int, size.split())
+    stride = width // 8
+    assert len(dots) == stride * height
+    return width, [int.from_bytes(dots[at : at + stride], "big") for at in range(0, len(dots), stride)]
+
+
+def expect_rules(width, original, nudged, mask, max_run):
+    """Checks the rules for tiles of 8 dots and a tolerance of 5%."""
+    assert len(nudged) == len(original)
+    assert not any((was ^ now) & kept for was, now, kept in zip(original, nudged, mask))
+    assert tile_counts(width, nudged) == tile_counts(width, original)
+    for was, now in zip(long_runs(original, max_run), long_runs(nudged, max_run)):
+        assert now & ~was == 0
+
+    # Each dot has a 16-bit lane, whose top bit stays set unless the difference is over the limit.
+    ones = int.from_bytes(b"\0\1" * (width + 8), "big")
+    top_bits, limit = (ones << 15), ones * (625 * 5 // 100)
+    for was, now in zip(blurred(width, original), blurred(width, nudged)):
+        assert (top_bits + limit + was - now) & (top_bits + limit + now - was) & top_bits == top_bits
+
+
+def tile_counts(width, rows):
+    burns = bytes(bin(byte).count("1") for byte in range(256))
+    by_row = [int.from_bytes(row.to_bytes(width // 8, "big").translate(burns), "big") for row in rows]
+    return [sum(by_row[top : top + 8]) for top in range(0, len(rows), 8)]
+
+
+def long_runs(rows, max_run):
+    """Yields, for each row, the dots that start too many burns across, and those that do down."""
+    for y, row in enumerate(rows):
+        across = down = row
+        for step in range(1, max_run + 1):
+            across &= row << step
+            down &= rows[y + step] if y + step < len(rows) else 0
+        yield across
+        yield down
+
+
+def blurred(width, rows):
+    ones = int.from_bytes(b"\0\1" * width, "big")
+    recent = [0] * 9
+    for y, row in enumerate(rows + [0] * 4):
+        lanes = int.from_bytes(format(row, "b").encode("utf-16-be"), "big") & ones
+        recent = recent[1:] + [lanes]
+        if y >= 4:
+            columns = sum(weight * lanes for weight, lanes in zip(WEIGHTS, recent))
+            yield sum(weight * columns << 16 * shift for shift, weight in enumerate(WEIGHTS))
+
+
+def decode(file):
+    """Unpacks a file one dot at a time, as a laser's controller might."""
+    assert file[:4] == b"DBP1" and zlib.crc32(file[:-4]) == int.from_bytes(file[-4:], "big")
+    width, height, code = (int.from_bytes(file[at : at + 4], "big") for at in (4, 8, 12))
+    rest, low, high = iter(file[16:-4]), 0, 0xFFFFFFFF
+    predictions, rows = {}, ["0" * (width + 4)] * 2
+    for _ in range(height):
+        row = "00"
+        for x in range(width):
+            neighbors = rows[-2][x : x + 5] + rows[-1][x : x + 5] + row[-2:]
+            chance, seen = predictions.get(neighbors, (1 << 31, 0))
+            split = low + ((high - low) * (chance >> 16) >> 16)
+            is_burn = code <= split
+            low, high = (low, split) if is_burn else (split + 1, high)
+            while low >> 24 == high >> 24:
+                low, high = (low << 8) & 0xFFFFFFFF, (high << 8 | 0xFF) & 0xFFFFFFFF
+                code = (code << 8 | next(rest)) & 0xFFFFFFFF
+            chance += (is_burn * 0xFFFFFFFF - chance) * (131072 // (2 * seen + 3)) >> 16
+            predictions[neighbors] = chance, min(seen + 1, 127)
+            row += "01"[is_burn]
+        rows.append(row + "00")
+    assert next(rest, None) is None
+    return width, [int(row[2:-2], 2) for row in rows[2:]]

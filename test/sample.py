@@ -1,0 +1,28 @@
+#!/usr/bin/env python3
+"""Runs each command on the sample, and reads what they write without the program's help."""
+import struct
+import zlib
+
+from check import decode, expect_rules, make_sample, parse_pbm, read, run
+
+make_sample()
+run("pack jeans.pbm -o exact.dbp")
+assert run("unpack exact.dbp -o /dev/stdout") == read("jeans.pbm")
+
+shrink = "shrink jeans.pbm --protect lettering.pbm --max-run 3 --preview jeans.png"
+run(f"{shrink} -o jeans.dbp")
+assert len(read("jeans.dbp")) < 0.7 * len(read("exact.dbp"))
+assert run(f"{shrink} -o /dev/stdout") == read("jeans.dbp")
+
+width, nudged = decode(read("jeans.dbp"))
+assert parse_pbm(run("unpack jeans.dbp -o /dev/stdout")) == (width, nudged)
+expect_rules(width, parse_pbm(read("jeans.pbm"))[1], nudged, parse_pbm(read("lettering.pbm"))[1], 3)
+
+chunks, rest = {}, read("jeans.png")[8:]
+while rest:
+    end = 8 + int.from_bytes(rest[:4], "big")
+    assert zlib.crc32(rest[4:end]) == int.from_bytes(rest[end : end + 4], "big")
+    chunks[rest[4:8]], rest = rest[8:end], rest[end + 4 :]
+assert list(chunks) == [b"IHDR", b"PLTE", b"IDAT", b"IEND"]
+preview_width, preview_height = struct.unpack(">II", chunks[b"IHDR"][:8])
+assert len(zlib.decompress(chunks[b"IDAT"])) == (preview_width + 1) * preview_height
