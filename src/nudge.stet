@@ -17,13 +17,12 @@ pub fn nudge(job: Job, passes: Passes) -> Pattern {
     // Blocks are searched side by side in four groups. Those in a group are a whole block apart,
     // which is further than a window reads, so none of them can miss another's swaps.
     for (column, row) in [(0, 0), (1, 0), (0, 1), (1, 1)] {
-      by_block = parallel.map(every_other_block(pattern, column, row), origin => {
+      origins = every_other_block(pattern, column, row)
+      by_block = parallel.map(origins, origin => {
         window.search(job, pattern, origin, prices, slack(passes_left))
       })
 
-      for flips in by_block {
-        for dot in flips { pattern.flip(dot.x, dot.y) }
-      }
+      for i, origin in origins { pattern.flip_all(by_block[i], origin.x, origin.y) }
     }
   }
 

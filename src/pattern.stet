@@ -58,6 +58,16 @@ pub fn Pattern.flip(edit self, x: Int, y: Int) {
   @bits[y * row_size(@width) + x / 8] ^= u8(0x80) >> (x % 8)
 }
 
+// Flips the dots that are burns in a smaller pattern, whose top left dot is put at (left, top).
+pub fn Pattern.flip_all(edit self, flips: Pattern, left: Size, top: Size) {
+  require left % 8 == 0, left + flips.width <= @width, top + flips.height <= @height
+
+  for y in 0..flips.height {
+    start = (top + y) * row_size(@width) + left / 8
+    for index, byte in flips.row(y) { @bits[start + index] ^= byte }
+  }
+}
+
 // Returns a row's bytes, or no bytes for a row beyond the edges.
 pub fn Pattern.row(self, y: Int) -> [u8] {
   stride = row_size(@width)

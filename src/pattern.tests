@@ -16,3 +16,9 @@ test "everything beyond the edges is a gap" {
   expect not pattern.is_burned(x, y)
   expect pattern.row(-1).is_empty() and pattern.row(2).is_empty()
 }
+
+test "a block of dots is flipped in place" {
+  var pattern = drawn("#.......... .........##")
+  pattern.flip_all(drawn("##"), 8, 1)
+  expect pattern == drawn("#.......... ........#.#")
+}

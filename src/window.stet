@@ -77,18 +77,13 @@ fn plan_move(direction: Direction) -> Move {
   Move { direction, partner_bit, effects, drift }
 }
 
-type Window {
-  origin: Dot,  // The block's top left dot.
-  width: Int,
-  height: Int,
-  cells: List<u16>,
-  drift: List<i16>,
-}
+type Window { width: Int, height: Int, cells: List<u16>, drift: List<i16> }
 
-// Goes over a block once, and returns the dots to flip. A swap is made if it keeps the rules and
-// costs less than `slack`. The block's left edge has to be at a whole byte.
-pub fn search(job: Job, pattern: Pattern, origin: Dot, costs: Costs, slack: Int) -> List<Dot> {
-  var window = Window(job.original, pattern, origin), flips = List<Dot>()
+// Goes over a block once, and returns a pattern of its size that marks the dots to flip. A swap is
+// made if it keeps the rules and costs less than `slack`. The block has to start at a whole byte.
+pub fn search(job: Job, pattern: Pattern, origin: Dot, costs: Costs, slack: Int) -> Pattern {
+  var window = Window(job.original, pattern, origin)
+  var flips = Pattern.blank(window.width, window.height)
   tile = job.limits.tile
   by_column = List.filled_by(window.width, x => {
     partners_where(direction => can_step(origin.x, window.width, tile, x, direction.right))
@@ -105,11 +100,12 @@ pub fn search(job: Job, pattern: Pattern, origin: Dot, costs: Costs, slack: Int)
         allowance = slack - window.added_cost(at, move, costs)
         if allowance <= -most_drift_credit { continue }
 
-        dot = Dot { x: origin.x + x, y: origin.y + y }
-        partner = Dot { x: dot.x + move.direction.right, y: dot.y + move.direction.down }
-        if job.mask.is_burned(dot.x, dot.y) or job.mask.is_burned(partner.x, partner.y) { continue }
+        (other_x, other_y) = (x + move.direction.right, y + move.direction.down)
+        if job.mask.is_burned(origin.x + x, origin.y + y) { continue }
+        if job.mask.is_burned(origin.x + other_x, origin.y + other_y) { continue }
         if window.try_swap(at, move, allowance, job.limits) {
-          flips.extend([dot, partner])
+          flips.flip(x, y)
+          flips.flip(other_x, other_y)
           break
         }
       }
@@ -157,7 +153,7 @@ fn Window.new(original: Pattern, pattern: Pattern, origin: Dot) -> Window {
     }
   }
 
-  Window { origin, width, height, cells, drift }
+  Window { width, height, cells, drift }
 }
 
 simd fn load_cells(pattern: Pattern, y: Int, first_byte: Int, edit cells: [u16]) {

@@ -29,7 +29,9 @@ test "a stray dot is moved back into line" {
   // The grid's first dots have nothing to predict them, so they'd be worth moving too.
   mask = pattern_by(48, 48, (x, y) => x < 3 or y < 3)
   job = Job { original: stray, mask, limits: loose }
-  expect flipped(stray, search(job, stray, top_left, costs.learn(stray), 0)) == grid
+  var nudged = copy stray
+  nudged.flip_all(search(job, stray, top_left, costs.learn(stray), 0), 0, 0)
+  expect nudged == grid
 }
 
 test "a swap's price and effects match starting afresh" (direction: Direction, seed: Int) {
@@ -71,7 +73,8 @@ test "even a reckless search keeps the rules" (
   prices = costs.learn(original)
   var nudged = copy original
   for _ in 0..3 {
-    nudged = flipped(nudged, search(job, nudged, top_left, prices, reckless))
+    flips = search(job, nudged, top_left, prices, reckless)
+    nudged.flip_all(flips, 0, 0)
     expect rules.broken_rule(original, nudged, mask, job.limits) is none
   }
 }
