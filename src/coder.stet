@@ -32,11 +32,16 @@ type Interval { low: u32 = 0, high: u32 = 0xffff_ffff }
 
 // Returns the last number of the part that stands for a burn.
 inline fn Interval.split(self, chance: Chance) -> u32 {
+  claim if @low < @high { @low <= result < @high }
+
   @low + u32((u64(@high - @low) * chance) >> 16)
 }
 
 // Masks choose the part, since a branch on the dot would often be mispredicted.
 inline fn Interval.narrow(edit self, split: u32, is_burn: Bool) {
+  claim @low == if is_burn { old @low } else { split + 1 } by bits
+  claim @high == if is_burn { split } else { old @high } by bits
+
   if_burn = u32(0) -% u32(is_burn)
   @high = (split & if_burn) | (@high & ~if_burn)
   @low = (@low & if_burn) | ((split + 1) & ~if_burn)
@@ -68,6 +73,8 @@ pub fn Encoder.finish(take self) -> List<u8> {
 
 // `code` holds the four bytes of input that line up with the interval.
 pub type Decoder { interval: Interval, code: u32, rest: [u8] }
+  // Whatever the input is, there's room for both a burn and a gap.
+  claim @interval.low < @interval.high
 
 pub fn Decoder.new(input: [u8]) -> Decoder fails OutOfBytes {
   code = input.be32(0) else fail OutOfBytes {}
@@ -77,14 +84,18 @@ pub fn Decoder.new(input: [u8]) -> Decoder fails OutOfBytes {
 pub inline fn Decoder.get(edit self, chance: Chance) -> Bool fails OutOfBytes {
   split = @interval.split(chance)
   is_burn = @code <= split
-  @interval.narrow(split, is_burn)
-  while @interval.has_settled_byte() {
+  var interval = @interval
+  interval.narrow(split, is_burn)
+  while interval.has_settled_byte() {
+    invariant interval.low <= interval.high
+
     byte = @rest.first() else fail OutOfBytes {}
     @rest = @rest[1..]
     @code = (@code <<% 8) | byte
-    @interval.shift()
+    interval.shift()
   }
 
+  @interval = interval
   is_burn
 }
 

@@ -34,6 +34,8 @@ pub fn pack(pattern: Pattern) -> List<u8> {
 }
 
 pub fn unpack(file: [u8]) -> Pattern fails Problem {
+  claim never panics
+
   if not file.starts_with(magic) { fail :not_packed }
   end = file.size - checksum_size
   if end < header_size or file.be32(end) != crc.crc32(0, file[..end]) { fail :damaged }

@@ -15,6 +15,8 @@ const line_ends = ascii_set("\r\n")
 
 // Accepts both the binary form (P4) and the text form (P1).
 pub fn parse(file: [u8]) -> Pattern fails Problem {
+  claim never panics
+
   is_binary = file.starts_with("P4")
   if not is_binary and not file.starts_with("P1") { fail :not_pbm }
   (width, after_width) = parse_side(file[2..])

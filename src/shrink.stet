@@ -1,5 +1,6 @@
 // Turns an original into a packed file that's known to keep the rules.
 import parallel
+import ./blur
 import ./nudge { Passes }
 import ./packed
 import ./pattern { Pattern }
@@ -19,6 +20,7 @@ pub fn shrink(original: Pattern, mask: Pattern, limits: Limits, passes: Passes) 
   claim result.file.size <= packed.pack(original).size
   claim packed.unpack(result.file) == result.pattern
   claim rules.keeps_rules(original, result.pattern, mask, limits)
+  claim blur.largest_drift(original, result.pattern) * 100 <= limits.tolerance * blur.full
 
   pack_best(original, nudge.nudge(Job { original, mask, limits }, passes), mask, limits)
 }

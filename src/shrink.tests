@@ -1,6 +1,5 @@
 import sim
 import tasks
-import ./blur
 import ./samples { SmallSide, drawn, noise, pattern_by }
 
 type Tight = Int where 1 <= it <= 9
