@@ -17,3 +17,13 @@
 5. The packed file is never larger than the same coder's lossless version of my original.
 6. The packed file unpacks to exactly the pattern that was checked, and a damaged one is refused.
 7. My input files are never overwritten.
+
+## Other rules
+- Tiles start at the top left, and those at the right and bottom edges may be cut short.
+- One swap moves a burn to one of the eight dots around it. Several may take it anywhere in its tile.
+- In the blurred view, everything beyond the pattern's edges counts as a gap.
+- If nudging doesn't save at least a byte, no dot moves.
+- The same input and options give the same file, on any number of cores.
+- An existing output is replaced, whole or not at all. The preview is written first, so a run that
+  fails may leave a new preview beside an old packed file.
+- A PBM file holds one picture. Anything after it but white space, or a comment in P1, is refused.

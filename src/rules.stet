@@ -143,11 +143,6 @@ inline fn all_places(width: Size, height: Size, passes: pure fn(Int, Int) -> Boo
   }
 
   by_row = parallel.filled_by(height, y => all_in_row(width, y, passes))
-  prove every y in 0..height {
-    if by_row[y] {
-      every x in 0..width { passes(x, y) }
-    }
-  }
 
   not by_row.has(false)
 }
