@@ -91,15 +91,15 @@ fn run_shrink(input: cli.File, options: ShrinkOptions) fails Failure {
 
 // Refuses an output that would overwrite another of the command's files.
 fn check_distinct(output: cli.File, other: cli.File) fails Failure {
-  // The first test sees through hard links, and the second works on files that don't exist yet.
-  (first, second) = (output.path(), other.path())
-  is_same = (io.is_same_file(first, second) or io.is_within(first, second)) catch e {
-    fail :bad_usage(e.unquoted())
-  }
-
+  is_same = is_same_place(output.path(), other.path()) catch e { fail :bad_usage(e.unquoted()) }
   if is_same {
     fail :bad_usage("writing {output.text()} would overwrite {other.text()}")
   }
+}
+
+// The first test sees through hard links, and the second works on files that don't exist yet.
+fn is_same_place(first: Path, second: Path) -> Bool {
+  io.is_same_file(first, second) or (io.is_within(first, second) and io.is_within(second, first))
 }
 
 fn read_pattern(file: cli.File) -> Pattern fails Failure {

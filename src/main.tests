@@ -42,6 +42,10 @@ test "an output can't overwrite the input" with scenarios {
   })
 }
 
+test "a folder as the input is a bad input, even if the output is inside it" with scenarios {
+  with_tool(() => { expect run_command("pack . -o out").exit_code == 1 })
+}
+
 test "an output that can't be written is reported" with scenarios {
   with_tool(() => {
     expect run_command("pack in.pbm -o missing/out")
