@@ -143,7 +143,6 @@ inline fn all_places(width: Size, height: Size, passes: pure fn(Int, Int) -> Boo
   }
 
   by_row = parallel.filled_by(height, y => all_in_row(width, y, passes))
-
   not by_row.has(false)
 }
 

@@ -30,7 +30,8 @@ def parse_pbm(contents):
     width, height = map(int, size.split())
     stride = width // 8
     assert len(dots) == stride * height
-    return width, [int.from_bytes(dots[at : at + stride], "big") for at in range(0, len(dots), stride)]
+    starts = range(0, len(dots), stride)
+    return width, [int.from_bytes(dots[at : at + stride], "big") for at in starts]
 
 
 def expect_rules(width, original, nudged, mask, max_run):
@@ -45,12 +46,14 @@ def expect_rules(width, original, nudged, mask, max_run):
     ones = int.from_bytes(b"\0\1" * (width + 8), "big")
     top_bits, limit = (ones << 15), ones * (625 * 5 // 100)
     for was, now in zip(blurred(width, original), blurred(width, nudged)):
-        assert (top_bits + limit + was - now) & (top_bits + limit + now - was) & top_bits == top_bits
+        for difference in (was - now, now - was):
+            assert (top_bits + limit - difference) & top_bits == top_bits
 
 
 def tile_counts(width, rows):
     burns = bytes(bin(byte).count("1") for byte in range(256))
-    by_row = [int.from_bytes(row.to_bytes(width // 8, "big").translate(burns), "big") for row in rows]
+    counted = (row.to_bytes(width // 8, "big").translate(burns) for row in rows)
+    by_row = [int.from_bytes(counts, "big") for counts in counted]
     return [sum(by_row[top : top + 8]) for top in range(0, len(rows), 8)]
 
 
