@@ -1,0 +1,20 @@
+#!/usr/bin/env python3
+"""Checks that the number of cores changes nothing. This has to be a script, since `stet test` runs
+every parallel loop on one core."""
+import os
+
+from check import make_sample, read, run
+
+
+def outputs(cores, options):
+    os.environ["STET_CORES"] = str(cores)
+    run(f"shrink jeans.pbm {options} -o jeans.dbp --preview jeans.png")
+    return read("jeans.dbp"), read("jeans.png")
+
+
+# The sample has 56 blocks. Tiles of 7 straddle them, and loose limits leave the most swaps open.
+make_sample()
+for options in ["--max-run 3 --protect lettering.pbm", "--max-run 40 --tile 7 --tolerance 30"]:
+    on_one_core = outputs(1, options)
+    for cores in [2, 3, 4, 16]:
+        assert outputs(cores, options) == on_one_core, f"{cores} cores differ, with {options}"
