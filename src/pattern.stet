@@ -1,4 +1,5 @@
 // A grid of burns and gaps, stored at one bit for each dot.
+part proofs/pattern
 
 // The packed format keeps a side in 32 bits, and the area has to fit in an Int.
 pub type Side = Int where 1 <= it < 1 << 31
@@ -10,6 +11,17 @@ pub type Pattern {
   pub readonly height: Side,
   pub readonly bits: List<u8>,
 } where bits.size == row_size(width) * height
+  // The blur and the coder read whole bytes, so they'd take a stray bit there for a burn.
+  claim every y in 0..@height { is_padded(@bits, @width, y) }
+
+// The last byte of a row has only gaps after the row's last dot.
+spec fn is_padded(bits: [u8], width: Side, y: Int) -> Bool {
+  has_clear_padding(bits.get(y * row_size(width) + row_size(width) - 1) else 0, width)
+}
+
+spec fn has_clear_padding(last_byte: u8, width: Side) -> Bool {
+  width % 8 == 0 or last_byte & (u8(0xff) >> (width % 8)) == 0
+}
 
 // Returns how many bytes a row of this many dots takes.
 pub fn row_size(width: Side) -> Size { (width + 7) / 8 }
@@ -21,10 +33,20 @@ pub fn Pattern.blank(width: Side, height: Side) -> Pattern {
 // Whatever the rows' padding holds is ignored.
 pub fn Pattern.from_bits(width: Side, height: Side, take bits: List<u8>) -> Pattern {
   require bits.size == row_size(width) * height
+  claim result.width == width and result.height == height
+  claim if every y in 0..height { is_padded(old bits, width, y) } { result.bits == old bits }
 
   stride = row_size(width)
   last_dots = u8(0xff) <<% (stride * 8 - width)
-  for y in 0..height { bits[y * stride + stride - 1] &= last_dots }
+  for y in 0..height {
+    invariant every done in 0..y { is_padded(bits, width, done) }
+    invariant if every row in 0..height { is_padded(old bits, width, row) } { bits == old bits }
+
+    proof rows_are_apart(stride, height, y)
+    proof mask_clears_padding(bits[y * stride + stride - 1], width)
+    bits[y * stride + stride - 1] &= last_dots
+  }
+
   Pattern { width, height, bits }
 }
 
@@ -55,6 +77,7 @@ pub spec fn Pattern.has_burn(self, x: Int, y: Int) -> Bool {
 pub fn Pattern.flip(edit self, x: Int, y: Int) {
   require @has(x, y)
 
+  proof flipping_keeps_padding(@bits, @width, @height, y, x / 8, u8(0x80) >> (x % 8))
   @bits[y * row_size(@width) + x / 8] ^= u8(0x80) >> (x % 8)
 }
 
@@ -63,8 +86,16 @@ pub fn Pattern.flip_all(edit self, flips: Pattern, left: Size, top: Size) {
   require left % 8 == 0, left + flips.width <= @width, top + flips.height <= @height
 
   for y in 0..flips.height {
+    invariant every row in 0..@height { is_padded(@bits, @width, row) }
+
     start = (top + y) * row_size(@width) + left / 8
-    for index, byte in flips.row(y) { @bits[start + index] ^= byte }
+    for index, byte in flips.row(y) {
+      invariant every row in 0..@height { is_padded(@bits, @width, row) }
+
+      proof row_is_padded(flips, y)
+      proof flipping_keeps_padding(@bits, @width, @height, top + y, left / 8 + index, byte)
+      @bits[start + index] ^= byte
+    }
   }
 }
 
