@@ -44,3 +44,7 @@ test "the largest drift matches the plain version" (width: SmallSide, height: Sm
 
   expect largest_drift(first, second) == largest
 }
+
+test "a pattern's padding doesn't darken its edge" {
+  expect row(Pattern.from_bits(3, 1, [0x1f]), 0, 0, 3) == [0, 0, 0]
+}
