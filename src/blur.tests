@@ -1,17 +1,4 @@
-import ./samples { SmallSide, drawn, noise, pattern_by }
-
-// The plain version, which follows the module's opening comment.
-fn plain_darkness(pattern: Pattern, x: Int, y: Int) -> Int {
-  weights = [1, 2, 3, 4, 5, 4, 3, 2, 1]
-  var total = 0
-  for down, row_weight in weights {
-    for right, column_weight in weights {
-      if pattern.is_burned(x - 4 + right, y - 4 + down) { total += row_weight * column_weight }
-    }
-  }
-
-  total
-}
+import ./samples { SmallSide, drawn, noise, pattern_by, plain_darkness }
 
 test "one burn spreads over nine columns, and solid burns are fully dark" {
   expect row(drawn(".....#....."), 0, 0, 11) == [0, 5, 10, 15, 20, 25, 20, 15, 10, 5, 0]

@@ -19,7 +19,7 @@ pub type Rule = same_size | tile_counts | run_limit | protection | fading
 
 // Returns the first rule that the nudged pattern breaks. A burn in the mask protects that dot.
 pub fn broken_rule(original: Pattern, nudged: Pattern, mask: Pattern, limits: Limits) -> Rule? {
-  claim if result is none { keeps_rules(original, nudged, mask, limits) }
+  claim (result is none) == keeps_rules(original, nudged, mask, limits)
 
   if not nudged.is_same_size(original) { return :same_size }
   if not check_tiles(original, nudged, limits.tile) { return :tile_counts }
@@ -29,13 +29,14 @@ pub fn broken_rule(original: Pattern, nudged: Pattern, mask: Pattern, limits: Li
   none
 }
 
-// These are the rules that the spec gives exactly.
+// These are rules 1 to 4 in NOTES.md.
 pub spec fn keeps_rules(original: Pattern, nudged: Pattern, mask: Pattern, limits: Limits) -> Bool {
   nudged.width == original.width
     and nudged.height == original.height
     and keeps_tiles(original, nudged, limits.tile)
     and keeps_runs(original, nudged, limits.max_run)
     and keeps_protected(original, nudged, mask)
+    and keeps_fading(original, nudged, limits.tolerance)
 }
 
 spec fn keeps_tiles(original: Pattern, nudged: Pattern, tile: Side) -> Bool {
@@ -62,6 +63,20 @@ spec fn keeps_runs(original: Pattern, nudged: Pattern, max_run: Side) -> Bool {
   }
 }
 
+spec fn is_in_long_run(pattern: Pattern, x: Int, y: Int, max_run: Side) -> Bool {
+  (any left in x - max_run..x + 1 { burns_across(pattern, left, y, max_run + 1) })
+    or (any top in y - max_run..y + 1 { burns_down(pattern, x, top, max_run + 1) })
+}
+
+// The cloth is safe if no run at all is over the limit.
+pub spec fn is_safe_for_cloth(pattern: Pattern, max_run: Side) -> Bool {
+  every y in 0..pattern.height {
+    every x in 0..pattern.width {
+      not burns_across(pattern, x, y, max_run + 1) and not burns_down(pattern, x, y, max_run + 1)
+    }
+  }
+}
+
 spec fn burns_across(pattern: Pattern, left: Int, y: Int, length: Int) -> Bool {
   every x in left..left + length { pattern.has_burn(x, y) }
 }
@@ -78,8 +93,17 @@ spec fn keeps_protected(original: Pattern, nudged: Pattern, mask: Pattern) -> Bo
   }
 }
 
+// Full darkness is 625.
+spec fn keeps_fading(original: Pattern, nudged: Pattern, tolerance: Percent) -> Bool {
+  every y in 0..original.height {
+    every x in 0..original.width {
+      blur.drift_at(original, nudged, x, y) * 100 <= tolerance * 625
+    }
+  }
+}
+
 fn check_tiles(original: Pattern, nudged: Pattern, tile: Side) -> Bool {
-  claim if result { keeps_tiles(original, nudged, tile) }
+  claim result == keeps_tiles(original, nudged, tile)
 
   all_places(original.width.ceil_div(tile), original.height.ceil_div(tile), (column, row) => {
     count_tile(nudged, tile, column, row) == count_tile(original, tile, column, row)
@@ -87,11 +111,17 @@ fn check_tiles(original: Pattern, nudged: Pattern, tile: Side) -> Bool {
 }
 
 fn count_tile(pattern: Pattern, tile: Side, column: Size, row: Size) -> Int {
+  require column < 1 << 31, row < 1 << 31
+  claim never panics
   claim result == burns_in_tile(pattern, tile, column, row)
 
   var burns = 0
   for y in row * tile..min((row + 1) * tile, pattern.height) {
+    invariant burns <= y << 31
+
     for x in column * tile..min((column + 1) * tile, pattern.width) {
+      invariant burns <= (y << 31) + x - column * tile
+
       burns += Int(pattern.is_burned(x, y))
     }
   }
@@ -100,7 +130,7 @@ fn count_tile(pattern: Pattern, tile: Side, column: Size, row: Size) -> Int {
 }
 
 fn check_runs(original: Pattern, nudged: Pattern, max_run: Side) -> Bool {
-  claim if result { keeps_runs(original, nudged, max_run) }
+  claim result == keeps_runs(original, nudged, max_run)
 
   all_places(nudged.width, nudged.height, (x, y) => {
     is_new = nudged.is_burned(x, y) & (not original.is_burned(x, y))
@@ -110,24 +140,27 @@ fn check_runs(original: Pattern, nudged: Pattern, max_run: Side) -> Bool {
 
 // Returns true if a burn's runs along its row and its column are both within the limit.
 fn runs_fit(pattern: Pattern, x: Int, y: Int, max_run: Side) -> Bool {
-  claim if result {
-    every left in x - max_run..x + 1 { not burns_across(pattern, left, y, max_run + 1) }
-  }
-
-  claim if result {
-    every top in y - max_run..y + 1 { not burns_down(pattern, x, top, max_run + 1) }
-  }
+  proved require pattern.has_burn(x, y)
+  claim result == not is_in_long_run(pattern, x, y, max_run)
 
   var left = x - 1, right = x + 1, top = y - 1, bottom = y + 1
   while pattern.is_burned(left, y) { left -= 1 }
   while pattern.is_burned(right, y) { right += 1 }
   while pattern.is_burned(x, top) { top -= 1 }
   while pattern.is_burned(x, bottom) { bottom += 1 }
+  prove if right - left - 1 > max_run {
+    burns_across(pattern, max(left + 1, x - max_run), y, max_run + 1)
+  }
+
+  prove if bottom - top - 1 > max_run {
+    burns_down(pattern, x, max(top + 1, y - max_run), max_run + 1)
+  }
+
   max(right - left, bottom - top) - 1 <= max_run
 }
 
 fn check_protection(original: Pattern, nudged: Pattern, mask: Pattern) -> Bool {
-  claim if result { keeps_protected(original, nudged, mask) }
+  claim result == keeps_protected(original, nudged, mask)
 
   all_places(original.width, original.height, (x, y) => {
     not mask.is_burned(x, y) or nudged.is_burned(x, y) == original.is_burned(x, y)
@@ -136,10 +169,8 @@ fn check_protection(original: Pattern, nudged: Pattern, mask: Pattern) -> Bool {
 
 // Tests each place in a grid, sharing its rows among the cores.
 inline fn all_places(width: Size, height: Size, passes: pure fn(Int, Int) -> Bool) -> Bool {
-  claim if result {
-    every y in 0..height {
-      every x in 0..width { passes(x, y) }
-    }
+  claim result == every y in 0..height {
+    every x in 0..width { passes(x, y) }
   }
 
   by_row = parallel.filled_by(height, y => all_in_row(width, y, passes))

@@ -1,4 +1,4 @@
-// Patterns for the other tests to use.
+// Patterns and helpers for the other tests to use.
 import random
 import ./pattern { Pattern, Side }
 
@@ -26,4 +26,17 @@ pub fn drawn(picture: Str) -> Pattern {
 pub fn noise(width: Side, height: Side, darkness: u8, seed: Int) -> Pattern {
   var rng = random.new(seed)
   pattern_by(width, height, (_, _) => rng.below(255) < darkness)
+}
+
+// The plain version of the blurred view, which follows the opening comment of blur.stet.
+pub fn plain_darkness(pattern: Pattern, x: Int, y: Int) -> Int {
+  weights = [1, 2, 3, 4, 5, 4, 3, 2, 1]
+  var total = 0
+  for down, row_weight in weights {
+    for right, column_weight in weights {
+      if pattern.is_burned(x - 4 + right, y - 4 + down) { total += row_weight * column_weight }
+    }
+  }
+
+  total
 }

@@ -1,6 +1,5 @@
 // Turns an original into a packed file that's known to keep the rules.
 import parallel
-import ./blur
 import ./nudge { Passes }
 import ./packed
 import ./pattern { Pattern }
@@ -20,7 +19,11 @@ pub fn shrink(original: Pattern, mask: Pattern, limits: Limits, passes: Passes) 
   claim result.file.size <= packed.pack(original).size
   claim packed.unpack(result.file) == result.pattern
   claim rules.keeps_rules(original, result.pattern, mask, limits)
-  claim blur.largest_drift(original, result.pattern) * 100 <= limits.tolerance * blur.full
+
+  // Shrinking never turns a pattern that the cloth can take into one that it can't.
+  claim if rules.is_safe_for_cloth(original, limits.max_run) {
+    rules.is_safe_for_cloth(result.pattern, limits.max_run)
+  }
 
   pack_best(original, nudge.nudge(Job { original, mask, limits }, passes), mask, limits)
 }

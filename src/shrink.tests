@@ -1,6 +1,6 @@
 import sim
 import tasks
-import ./samples { SmallSide, drawn, noise, pattern_by }
+import ./samples { SmallSide, drawn, noise, pattern_by, plain_darkness }
 
 type Tight = Int where 1 <= it <= 9
 
@@ -16,6 +16,9 @@ fn expect_spec(original: Pattern, mask: Pattern, limits: Limits, shrunk: Shrunk)
   var gained_by_tile = Map<(Int, Int), Int>()
   for y in 0..original.height {
     for x in 0..original.width {
+      drift = plain_darkness(nudged, x, y) - plain_darkness(original, x, y)
+      expect drift.abs() * 100 <= limits.tolerance * 625
+
       gained = Int(nudged.is_burned(x, y)) - Int(original.is_burned(x, y))
       if gained == 0 { continue }
       expect not mask.is_burned(x, y)
@@ -29,7 +32,6 @@ fn expect_spec(original: Pattern, mask: Pattern, limits: Limits, shrunk: Shrunk)
   }
 
   expect gained_by_tile.all((_, gained) => gained == 0)
-  expect blur.largest_drift(original, nudged) * 100 <= limits.tolerance * 625
 }
 
 fn line(reach: Int, is_burned: fn(Int) -> Bool) -> Text {
