@@ -87,6 +87,7 @@ pub inline fn Encoder.put(edit self, is_burn: Bool, chance: Chance) {
   while @interval.has_settled_byte() {
     invariant @interval.low <= @interval.high and @interval.settled() == narrowed.settled()
     invariant @output + @interval.settled_bytes() == old @output + narrowed.settled_bytes()
+    decreases @interval.settled_bytes().size
 
     @output.push(u8(@interval.low >> 24))
     @interval.shift()

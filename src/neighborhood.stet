@@ -3,7 +3,9 @@
 //   12 11 10  9  8
 //    7  6  5  4  3
 //    2  1  0          Bit 0 is the dot itself.
-import ./pattern { Pattern, byte_at, row_size }
+part proofs/neighborhood
+
+import ./pattern { Pattern, byte_at, row_is_padded, row_size }
 
 // Where each bit's dot is, as a step right and a step down from the dot itself.
 pub const places: List<(Int, Int)> =
@@ -43,6 +45,7 @@ pub inline fn Strip.around(self, dot: Int) -> Neighborhood {
 
 pub inline fn Strip.set(edit self, dot: Int, is_burn: Bool) {
   require 0 <= dot < 8
+  claim self == (old self).with_dot(dot, is_burn)
 
   @own |= u32(is_burn) << (15 - dot)
 }

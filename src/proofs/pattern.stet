@@ -7,7 +7,7 @@ pub proof fn byte_holds_dot(pattern: Pattern, y: Int, index: Int, dot: Int) {
     == Int(pattern.has_burn(index * 8 + dot, y))
 }
 
-proof fn row_is_padded(pattern: Pattern, y: Int) {
+pub proof fn row_is_padded(pattern: Pattern, y: Int) {
   require 0 <= y < pattern.height
   claim pattern.row(y).size == row_size(pattern.width)
   claim has_clear_padding(pattern.row(y)[row_size(pattern.width) - 1], pattern.width)
