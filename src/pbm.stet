@@ -1,4 +1,6 @@
 // Reads and writes PBM, the one-bit format of Netpbm. A black pixel is a burn.
+part proofs/pbm
+
 import ./pattern { Pattern, Side, row_size }
 
 pub table Problem | message: Str {
@@ -13,10 +15,21 @@ const digits = ascii_set("0123456789")
 const spaces = ascii_set(" \t\r\n\u{b}\u{c}")
 const line_ends = ascii_set("\r\n")
 
+spec fn binary_form(pattern: Pattern) -> [u8] {
+  opaque
+
+  "P4\n".bytes + decimal(pattern.width) + [' '] + decimal(pattern.height) + ['\n'] + pattern.bits
+}
+
 // Accepts both the binary form (P4) and the text form (P1).
 pub fn parse(file: [u8]) -> Pattern fails Problem {
   claim never panics
+  claim terminates
+  claim every pattern: Pattern {
+    if file == binary_form(pattern) { succeeds and result == pattern }
+  }
 
+  proof find_binary_parts(file)
   is_binary = file.starts_with("P4")
   if not is_binary and not file.starts_with("P1") { fail :not_pbm }
   (width, after_width) = parse_side(file[2..])
@@ -31,10 +44,20 @@ pub fn parse(file: [u8]) -> Pattern fails Problem {
 
 // Always writes the binary form.
 pub fn format(pattern: Pattern) -> List<u8> {
+  claim result == binary_form(pattern)
+  claim parse(result) == pattern
+
   concat(["P4\n{pattern.width} {pattern.height}\n", pattern.bits])
 }
 
 fn parse_side(text: [u8]) -> (Side, [u8]) fails Problem {
+  claim every side: Side {
+    if starts_with_side(text, side) {
+      succeeds and result.0 == side and result.1 == after_side(text, side)
+    }
+  }
+
+  proof side_reads_back(text)
   rest = skip_blanks(text)
   end = rest.skip(0, digits)
   number = rest[..end].parse_digits(10) else fail :bad_size
@@ -42,6 +65,12 @@ fn parse_side(text: [u8]) -> (Side, [u8]) fails Problem {
 }
 
 fn parse_binary(width: Side, height: Side, body: [u8]) -> Pattern fails Problem {
+  claim every pattern: Pattern {
+    if pattern.width == width and pattern.height == height and pattern.bits == body {
+      succeeds and result == pattern
+    }
+  }
+
   size = row_size(width) * height
   if body.size < size { fail :truncated }
   if body.skip(size, spaces) < body.size { fail :extra_data }
@@ -69,8 +98,13 @@ fn parse_text(width: Side, height: Side, body: [u8]) -> Pattern fails Problem {
 
 // Skips spaces and comments.
 fn skip_blanks(text: [u8]) -> [u8] {
+  spec has_one_space = text.size >= 2 and text[0] is ' ' | '\n' and text[1].is_digit()
+  claim if has_one_space { result == text[1..] }
+
   var rest = text
   loop {
+    invariant if has_one_space { rest == text }
+
     rest = rest[rest.skip(0, spaces)..]
     if not rest.starts_with("#") { return rest }
     rest = skip_comment(rest)
