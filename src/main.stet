@@ -38,6 +38,15 @@ Output is cli.Cli { out as "-o --out" }
 // Each case holds the message for the user.
 type Failure = bad_input(Text) | bad_usage(Text) | write_failed(Text)
 
+// Inputs are never overwritten. Files change only through `write`, after the last read, and each
+// was first found to be none of the files that were read.
+claim never uses files except [files.read, write]
+claim before io.read(_, _) { not write called }
+
+claim before write(output, _) {
+  every io.read(input, _) returned _ { io.is_same_file(output.path(), input) returned false }
+}
+
 fn main() -> u8 {
   command = cli.read<Command>("denim") catch e { return cli.report(e) }
   run(command) catch failure {
@@ -58,18 +67,57 @@ fn report_error(exit_code: u8, message: Str) -> u8 {
 fn run(command: Command) fails Failure {
   match command {
     :shrink(input, options) => run_shrink(input, options)
-    :pack(input, output) => {
-      check_distinct(output.out, input)
-      write(output.out, packed.pack(read_pattern(input)))
-    }
-    :unpack(input, output) => {
-      check_distinct(output.out, input)
-      write(output.out, pbm.format(read_packed(input)))
-    }
+    :pack(input, output) => run_pack(input, output.out)
+    :unpack(input, output) => run_unpack(input, output.out)
   }
 }
 
+fn run_pack(input: cli.File, out: cli.File) fails Failure {
+  // This needs no check as it runs, since `pack` is proved to unpack to its pattern.
+  claim before write(_, contents) {
+    any read_pattern(from) returned original {
+      identical(from, input) and contents == packed.pack(original)
+    }
+  }
+
+  claim if succeeds { write(out, _) returned _ }
+
+  check_distinct(out, input)
+  write(out, packed.pack(read_pattern(input)))
+}
+
+fn run_unpack(input: cli.File, out: cli.File) fails Failure {
+  claim before write(_, contents) {
+    any read_packed(from) returned unpacked {
+      identical(from, input) and pbm.parse(contents) == unpacked
+    }
+  }
+
+  claim if succeeds { write(out, _) returned _ }
+
+  check_distinct(out, input)
+  write(out, pbm.format(read_packed(input)))
+}
+
 fn run_shrink(input: cli.File, options: ShrinkOptions) fails Failure {
+  // Apart from the preview, all that's written is a packed file that keeps the user's limits.
+  claim before write(file, contents) {
+    identical(file, options.preview) or any read_pattern(from) returned original {
+      any read_mask(named, _) returned mask {
+        identical(from, input)
+          and identical(named, options.protect)
+          and contents.size <= packed.pack(original).size
+          and rules.keeps_rules(original, packed.unpack(contents), mask, Limits {
+            tile: options.tile,
+            max_run: options.max_run,
+            tolerance: options.tolerance,
+          })
+      }
+    }
+  }
+
+  claim if succeeds { write(options.out, _) returned _ }
+
   check_distinct(options.preview, options.out)
   for output in [options.out, options.preview] {
     check_distinct(output, input)
@@ -103,11 +151,19 @@ fn is_same_place(first: Path, second: Path) -> Bool {
 }
 
 fn read_pattern(file: cli.File) -> Pattern fails Failure {
+  claim if succeeds {
+    any io.read(path, _) returned bytes { path == file.path() and result == pbm.parse(bytes) }
+  }
+
   contents = read(file)
   pbm.parse(contents) catch problem { fail :bad_input("{file.text()}: {problem.message}") }
 }
 
 fn read_mask(named: cli.File?, original: Pattern) -> Pattern fails Failure {
+  claim if succeeds and named is some(given) {
+    any read_pattern(from) returned pattern { identical(from, given) and result == pattern }
+  }
+
   file = named else return Pattern.blank(original.width, original.height)
   mask = read_pattern(file)
   if not mask.is_same_size(original) {
@@ -120,6 +176,10 @@ fn read_mask(named: cli.File?, original: Pattern) -> Pattern fails Failure {
 }
 
 fn read_packed(file: cli.File) -> Pattern fails Failure {
+  claim if succeeds {
+    any io.read(path, _) returned bytes { path == file.path() and result == packed.unpack(bytes) }
+  }
+
   contents = read(file)
   packed.unpack(contents) catch problem { fail :bad_input("{file.text()}: {problem.message}") }
 }
@@ -130,5 +190,9 @@ fn read(file: cli.File) -> List<u8> fails Failure {
 
 // A file is replaced whole or not at all.
 fn write(file: cli.File, contents: [u8]) fails Failure {
+  claim never uses files except [io.save_or_print]
+  claim before io.save_or_print(path, _) { path == file.path() }
+  claim if succeeds { io.save_or_print returned _ }
+
   io.save_or_print(file.path(), add => add(contents)) catch e { fail :write_failed(e.unquoted()) }
 }
