@@ -26,4 +26,6 @@
 - The same input and options give the same file, on any number of cores.
 - An existing output is replaced, whole or not at all. The preview is written first, so a run that
   fails may leave a new preview beside an old packed file.
+- The two outputs can't be one file. If one is a link to the other, and neither exists yet, that's
+  refused only after the preview is written.
 - A PBM file holds one picture. Anything after it but white space, or a comment in P1, is refused.

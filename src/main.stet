@@ -131,6 +131,9 @@ fn run_shrink(input: cli.File, options: ShrinkOptions) fails Failure {
 
   // The packed file comes last, so that a run which fails to write leaves nothing new to burn.
   write(options.preview, preview.draw(original, shrunk.pattern))
+
+  // If one output is a link to the other, that only shows once the file exists.
+  check_distinct(options.out, options.preview)
   write(options.out, shrunk.file)
 
   // Either file may be standard output, so the report stays out of it.
