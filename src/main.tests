@@ -57,6 +57,26 @@ test "whatever fails, a packed file is whole or absent" with scenarios {
   with_tool(() => check_all_or_nothing("pack in.pbm -o out.dbp"))
 }
 
+test "whatever fails, an existing output is replaced whole or left alone" with scenarios {
+  with_tool(() => {
+    // This also writes the preview, so that only the packed file is left for shrink to change.
+    shrinking = "shrink in.pbm --max-run 4 --passes 1 --preview p"
+    expect run_command("{shrinking} -o in.dbp").exit_code == 0
+    write_file("out", "an earlier output")
+    check_all_or_nothing("{each("pack in.pbm", "unpack in.dbp", shrinking)} -o out")
+  })
+}
+
+test "shrink's defaults are the ones in README.md" with scenarios {
+  original = noise(24, 24, 80, 1)
+  with_tool(() => {
+    write_file("noise.pbm", pbm.format(original))
+    expect run_command("shrink noise.pbm --max-run 4 -o out --preview p").exit_code == 0
+    limits = Limits { tile: 8, max_run: 4, tolerance: 5 }
+    expect read_file_bytes("out") == shrink.shrink(original, Pattern.blank(24, 24), limits, 12).file
+  })
+}
+
 test "shrink writes a smaller file that keeps the limits it's given" with scenarios {
   (original, mask) = (noise(64, 48, 80, 1), pattern_by(64, 48, (x, _) => x < 8))
   with_tool(() => {

@@ -46,6 +46,11 @@ pub fn unpack(file: [u8]) -> Pattern fails Problem {
     if is_packing_of(file, pattern) { succeeds and result == pattern }
   }
 
+  // A file is refused unless its checksum is right for all the rest of it.
+  claim if succeeds {
+    file.size >= 4 and file.be32(file.size - 4) == crc.crc32(0, file[..file.size - 4])
+  }
+
   if not file.starts_with(magic) { fail :not_packed }
   end = file.size - checksum_size
   if end < header_size or file.be32(end) != crc.crc32(0, file[..end]) { fail :damaged }

@@ -37,6 +37,11 @@ test "a file with any bit flipped, or cut short anywhere, is refused" {
   }
 }
 
+test "a file with anything after it is refused" {
+  file = pack(noise(12, 9, 100, 1))
+  expect unpack(concat([file, each([0], file)])) fails :damaged
+}
+
 fn refusal(file: [u8]) -> Problem? {
   _ = unpack(file) catch problem { return problem }
   none
@@ -44,6 +49,7 @@ fn refusal(file: [u8]) -> Problem? {
 
 test "a header that doesn't fit the dots is refused" {
   expect unpack(forged(each(0, 0x7fff_ffff, 0x8000_0000), 1, [1, 2, 3, 4])) fails :damaged
+  expect unpack(forged(1, each(0, 0x7fff_ffff, 0x8000_0000), [1, 2, 3, 4])) fails :damaged
   expect unpack(forged(1, 1, [1, 2, 3, 4, 5])) fails :damaged
   expect unpack(forged(1, 1, [])) fails :damaged
 }

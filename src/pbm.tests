@@ -15,6 +15,21 @@ test "what's written reads back" (width: SmallSide, height: SmallSide, seed: Int
   expect parse(format(pattern)) == pattern
 }
 
+test "the text form gives the dots that it spells" (
+  width: SmallSide,
+  height: SmallSide,
+  seed: Int,
+) {
+  pattern = noise(width, height, 128, seed)
+  between = each("", " ", "\r\n", "# 1 0\n")
+  var text = "P1 {width} {height}\n"
+  for y in 0..height {
+    for x in 0..width { text.add("{Int(pattern.is_burned(x, y))}{between}") }
+  }
+
+  expect parse(text) == pattern
+}
+
 test "bad files are refused" {
   expect parse(each("", "P", "P5 1 1 255 a")) fails :not_pbm
   expect parse(
@@ -26,5 +41,5 @@ test "bad files are refused" {
 test "a file has to have just the dots that its header gives" {
   expect parse(each("P4 9 1", "P4 9 1 a", "P1 2 1 1   ")) fails :truncated
   expect parse("P{each(1, 4)} 2147483647 2147483647 0") fails :truncated
-  expect parse(each("P4 8 1 ab", "P1 1 1 1 0")) fails :extra_data
+  expect parse(each("P4 8 1 ab", "P4 8 1 a\n# a comment", "P1 1 1 1 0")) fails :extra_data
 }

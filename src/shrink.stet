@@ -20,6 +20,9 @@ pub fn shrink(original: Pattern, mask: Pattern, limits: Limits, passes: Passes) 
   claim packed.unpack(result.file) == result.pattern
   claim rules.keeps_rules(original, result.pattern, mask, limits)
 
+  // If nudging saves nothing, no dot moves.
+  claim if result.file.size == result.lossless_size { result.pattern == original }
+
   // Shrinking never turns a pattern that the cloth can take into one that it can't.
   claim if rules.is_safe_for_cloth(original, limits.max_run) {
     rules.is_safe_for_cloth(result.pattern, limits.max_run)
