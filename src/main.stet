@@ -38,12 +38,13 @@ Output is cli.Cli { out as "-o --out" }
 // Each case holds the message for the user.
 type Failure = bad_input(Text) | bad_usage(Text) | write_failed(Text)
 
-// Inputs are never overwritten. Files change only through `write`, after the last read, and each
-// was first found to be none of the files that were read.
+// Inputs are never overwritten. Files change only through `write`, and after the last read. Only
+// the commands listed here touch files, and each claims `differs_from_inputs` of what it writes.
 claim never uses files except [files.read, write]
+claim never uses files except [run_shrink, run_pack, run_unpack]
 claim before io.read(_, _) { not write called }
 
-claim before write(output, _) {
+spec fn differs_from_inputs(output: cli.File) -> Bool {
   every io.read(input, _) returned _ { io.is_same_file(output.path(), input) returned false }
 }
 
@@ -65,6 +66,8 @@ fn report_error(exit_code: u8, message: Str) -> u8 {
 }
 
 fn run(command: Command) fails Failure {
+  claim run_shrink.calls.size + run_pack.calls.size + run_unpack.calls.size <= 1
+
   match command {
     :shrink(input, options) => run_shrink(input, options)
     :pack(input, output) => run_pack(input, output.out)
@@ -80,6 +83,7 @@ fn run_pack(input: cli.File, out: cli.File) fails Failure {
     }
   }
 
+  claim before write(output, _) { differs_from_inputs(output) }
   claim if succeeds { write(out, _) returned _ }
 
   check_distinct(out, input)
@@ -93,6 +97,7 @@ fn run_unpack(input: cli.File, out: cli.File) fails Failure {
     }
   }
 
+  claim before write(output, _) { differs_from_inputs(output) }
   claim if succeeds { write(out, _) returned _ }
 
   check_distinct(out, input)
@@ -116,12 +121,15 @@ fn run_shrink(input: cli.File, options: ShrinkOptions) fails Failure {
     }
   }
 
+  claim before write(output, _) { differs_from_inputs(output) }
   claim if succeeds { write(options.out, _) returned _ }
 
   check_distinct(options.preview, options.out)
-  for output in [options.out, options.preview] {
-    check_distinct(output, input)
-    if options.protect is some(file) { check_distinct(output, file) }
+  check_distinct(options.out, input)
+  check_distinct(options.preview, input)
+  if options.protect is some(file) {
+    check_distinct(options.out, file)
+    check_distinct(options.preview, file)
   }
 
   original = read_pattern(input)
@@ -142,6 +150,8 @@ fn run_shrink(input: cli.File, options: ShrinkOptions) fails Failure {
 
 // Refuses an output that would overwrite another of the command's files.
 fn check_distinct(output: cli.File, other: cli.File) fails Failure {
+  claim if succeeds { io.is_same_file(output.path(), other.path()) returned false }
+
   is_same = is_same_place(output.path(), other.path()) catch e { fail :bad_usage(e.unquoted()) }
   if is_same {
     fail :bad_usage("writing {output.text()} would overwrite {other.text()}")

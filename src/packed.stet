@@ -218,13 +218,37 @@ inline fn decode_byte(
       }
     }
 
-    proof next_dot(predictions, strip, index, dot)
-    edit prediction = predictions[strip.around(dot) >> 1]
-    is_burn = decoder.get(prediction.chance())
-    prediction.learn(is_burn)
-    strip.set(dot, is_burn)
+    decode_dot(edit decoder, edit predictions, edit strip, proof_only(index), dot)
   }
 
   proof neighborhood.finished_strip_has_byte(strip, index)
   strip.middle_byte()
+}
+
+inline fn decode_dot(
+  edit decoder: Decoder,
+  edit predictions: Predictions,
+  edit strip: Strip,
+  index: ProofOnly<Size>,
+  dot: Int,
+) fails OutOfBytes {
+  require 0 <= dot < 8
+  spec x = index * 8 + dot
+  claim every pattern: Pattern {
+    every y in 0..pattern.height {
+      if x < pattern.width
+          and old strip == strip_at(pattern, y, index).before(dot)
+          and (old decoder).holds(dots_from(pattern, x, y, old predictions)) {
+        succeeds
+          and strip == strip_at(pattern, y, index).before(dot + 1)
+          and decoder.holds(dots_from(pattern, x + 1, y, predictions))
+      }
+    }
+  }
+
+  proof next_dot(predictions, strip, index, dot)
+  edit prediction = predictions[strip.around(dot) >> 1]
+  is_burn = decoder.get(prediction.chance())
+  prediction.learn(is_burn)
+  strip.set(dot, is_burn)
 }
