@@ -35,6 +35,8 @@ pub fn pack(pattern: Pattern) -> List<u8> {
   file.put_be32(u32(pattern.height))
   file.append(encode_dots(pattern))
   file.put_be32(crc.crc32(0, file))
+
+  // The round trip follows from this and the claim on `unpack`.
   prove is_packing_of(file, pattern)
   file
 }

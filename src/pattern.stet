@@ -39,10 +39,6 @@ pub fn Pattern.from_bits(width: Side, height: Side, take bits: List<u8>) -> Patt
   stride = row_size(width)
   last_dots = u8(0xff) <<% (stride * 8 - width)
   for y in 0..height {
-    invariant every done in 0..y { is_padded(bits, width, done) }
-    invariant if every row in 0..height { is_padded(old bits, width, row) } { bits == old bits }
-
-    proof rows_are_apart(stride, height, y)
     proof mask_clears_padding(bits[y * stride + stride - 1], width)
     bits[y * stride + stride - 1] &= last_dots
   }
@@ -86,12 +82,8 @@ pub fn Pattern.flip_all(edit self, flips: Pattern, left: Size, top: Size) {
   require left % 8 == 0, left + flips.width <= @width, top + flips.height <= @height
 
   for y in 0..flips.height {
-    invariant every row in 0..@height { is_padded(@bits, @width, row) }
-
     start = (top + y) * row_size(@width) + left / 8
     for index, byte in flips.row(y) {
-      invariant every row in 0..@height { is_padded(@bits, @width, row) }
-
       proof row_is_padded(flips, y)
       proof flipping_keeps_padding(@bits, @width, @height, top + y, left / 8 + index, byte)
       @bits[start + index] ^= byte

@@ -29,7 +29,6 @@ pub fn parse(file: [u8]) -> Pattern fails Problem {
     if file == binary_form(pattern) { succeeds and result == pattern }
   }
 
-  proof find_binary_parts(file)
   is_binary = file.starts_with("P4")
   if not is_binary and not file.starts_with("P1") { fail :not_pbm }
   (width, after_width) = parse_side(file[2..])
@@ -103,8 +102,6 @@ fn skip_blanks(text: [u8]) -> [u8] {
 
   var rest = text
   loop {
-    invariant if has_one_space { rest == text }
-
     rest = rest[rest.skip(0, spaces)..]
     if not rest.starts_with("#") { return rest }
     rest = skip_comment(rest)

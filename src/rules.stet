@@ -120,8 +120,6 @@ fn count_tile(pattern: Pattern, tile: Side, column: Size, row: Size) -> Int {
     invariant burns <= y << 31
 
     for x in column * tile..min((column + 1) * tile, pattern.width) {
-      invariant burns <= (y << 31) + x - column * tile
-
       burns += Int(pattern.is_burned(x, y))
     }
   }

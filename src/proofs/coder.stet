@@ -76,17 +76,7 @@ proof fn settling_keeps_cover(interval: Interval, later: [u8]) {
   decreases (1 << 32) + Int(interval.low) - interval.high
   claim interval.covers(interval.settled_bytes() + later)
 
-  if interval.can_shift() {
-    settling_keeps_cover(interval.shifted(), later)
-    bytes = interval.shifted().settled_bytes() + later
-    shifting_keeps_cover(interval, bytes[0], bytes[1], bytes[2], bytes[3])
-  }
-}
-
-proof fn shifting_keeps_cover(interval: Interval, a: u8, b: u8, c: u8, d: u8) {
-  require interval.can_shift()
-  require interval.shifted().low <= number_of(a, b, c, d) <= interval.shifted().high
-  claim interval.low <= number_of(u8(interval.low >> 24), a, b, c) <= interval.high by bits
+  if interval.can_shift() { settling_keeps_cover(interval.shifted(), later) }
 }
 
 proof fn code_picks_dot(decoder: Decoder, chance: Chance) {

@@ -13,12 +13,6 @@ pub proof fn row_is_padded(pattern: Pattern, y: Int) {
   claim has_clear_padding(pattern.row(y)[row_size(pattern.width) - 1], pattern.width)
 }
 
-proof fn rows_are_apart(stride: Size, height: Side, y: Int) {
-  claim every other in 0..height {
-    other == y or other * stride + stride <= y * stride or y * stride + stride <= other * stride
-  }
-}
-
 proof fn mask_clears_padding(byte: u8, width: Side) {
   spec masked = byte & (u8(0xff) <<% (row_size(width) * 8 - width))
   claim has_clear_padding(masked, width)
@@ -43,8 +37,6 @@ proof fn flipping_keeps_padding(
     is_padded(bits.with_item_at(at, bits[at] ^ flips), width, row)
   }
 
-  rows_are_apart(row_size(width), height, y)
-  prove is_padded(bits, width, y)
   xor_keeps_padding(bits[at], flips, width)
 }
 

@@ -19,20 +19,5 @@ proof fn side_reads_back(text: [u8]) {
       end = text[1..].skip(0, digits)
       text[1].is_digit() and end == decimal(side).size and text[1..][..end].parse_digits(10) == side
     }
-  } by {
-    number_reads_back(side, 0)
-    number_reads_back_at(text[1..], 0, side)
-  }
-}
-
-proof fn find_binary_parts(file: [u8]) {
-  claim every pattern: Pattern {
-    if file == binary_form(pattern) {
-      file.starts_with("P4")
-        and starts_with_side(file[2..], pattern.width)
-        and starts_with_side(after_side(file[2..], pattern.width), pattern.height)
-        and after_side(after_side(file[2..], pattern.width), pattern.height)
-          == ['\n'] + pattern.bits
-    }
   }
 }
