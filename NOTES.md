@@ -21,7 +21,8 @@
 ## Other rules
 - Tiles start at the top left, and those at the right and bottom edges may be cut short.
 - One swap moves a burn to one of the eight dots around it. Several may take it anywhere in its tile.
-- In the blurred view, everything beyond the pattern's edges counts as a gap.
+- In the blurred view, everything beyond the pattern's edges counts as a gap, and only the
+  spots inside them are compared.
 - If nudging doesn't save at least a byte, no dot moves.
 - The same input and options give the same file, on any number of cores.
 - An existing output is replaced, whole or not at all. The preview is written first, so a run that
