@@ -104,6 +104,17 @@ test "shrink refuses a mask of another size" with scenarios {
   })
 }
 
+test "a second mask can't silently replace the first" with scenarios {
+  with_tool(() => {
+    write_file("logo.pbm", "P1 8 2 11111111 11111111")
+    write_file("label.pbm", "P1 8 2 00000000 00000000")
+    masks = "--protect logo.pbm --protect label.pbm"
+    expect run_command("shrink in.pbm --max-run 4 {masks} -o out --preview p")
+      == refused(2, "--protect was given twice (see --help)")
+    expect read_file_bytes("out") is none
+  })
+}
+
 test "neither of shrink's outputs can overwrite an input, or the other output" with scenarios {
   with_tool(() => {
     write_file("mask.pbm", small_pattern)
