@@ -30,3 +30,4 @@
 - The two outputs can't be one file. If one is a link to the other, and neither exists yet, that's
   refused only after the preview is written.
 - A PBM file holds one picture. Anything after it but white space, or a comment in P1, is refused.
+- An option that's given twice is refused, so several protected areas go in one mask.

@@ -49,7 +49,7 @@ spec fn differs_from_inputs(output: cli.File) -> Bool {
 }
 
 fn main() -> u8 {
-  command = cli.read<Command>("denim") catch e { return cli.report(e) }
+  command = cli.read<Command>("denim", reject_repeats: true) catch e { return cli.report(e) }
   run(command) catch failure {
     return match failure {
       :bad_input(message) => report_error(1, message)

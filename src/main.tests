@@ -115,6 +115,16 @@ test "a second mask can't silently replace the first" with scenarios {
   })
 }
 
+test "no option can be given twice" with scenarios {
+  with_tool(() => {
+    all = "--out out --preview p --max-run 4 --protect in.pbm --tile 4 --tolerance 4 --passes 4"
+    option =
+      each("--out", "--preview", "--max-run", "--protect", "--tile", "--tolerance", "--passes")
+    expect run_command("shrink in.pbm {all} {option} 9")
+      == refused(2, "{option} was given twice (see --help)")
+  })
+}
+
 test "neither of shrink's outputs can overwrite an input, or the other output" with scenarios {
   with_tool(() => {
     write_file("mask.pbm", small_pattern)
