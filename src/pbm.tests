@@ -43,3 +43,8 @@ test "a file has to have just the dots that its header gives" {
   expect parse("P{each(1, 4)} 2147483647 2147483647 0") fails :truncated
   expect parse(each("P4 8 1 ab", "P4 8 1 a\n# a comment", "P1 1 1 1 0")) fails :extra_data
 }
+
+test "a binary header that ends in CR LF doesn't shift the dots" {
+  // The last byte of dots looks like a space, so it could pass for white space after them.
+  expect parse(concat(["P4\r\n8 3\r\n", [0xff, 0x81, 0x20]])) fails _
+}
