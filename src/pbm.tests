@@ -48,3 +48,31 @@ test "a binary header that ends in CR LF doesn't shift the dots" {
   // The last byte of dots looks like a space, so it could pass for white space after them.
   expect parse(concat(["P4\r\n8 3\r\n", [0xff, 0x81, 0x20]])) fails _
 }
+
+type Blank = space | tab | line_feed | carriage_return | comment
+
+fn spelled(blanks: [Blank]) -> Text {
+  blanks.map(blank => [" ", "\t", "\n", "\r", "#\n"][Int(blank)]).join("")
+}
+
+// Most of these bytes of dots look like blanks.
+type Lookalike = Int where 0 <= it < 6
+const lookalikes = " \t\n\r#U"
+
+test "whatever blanks surround a binary file's dots, it's read exactly or refused" (
+  separator: Blank,
+  more_blanks: List<Blank>,
+  rows: (Lookalike, Lookalike, Lookalike),
+  trailer: List<Blank>,
+) {
+  dots: List<u8> = [lookalikes[rows.0], lookalikes[rows.1], lookalikes[rows.2]]
+  file = concat(["P4 8 3", spelled([separator]), spelled(more_blanks), dots, spelled(trailer)])
+  pattern = parse(file) catch _ {
+    // A well-formed file has to be read, and so does one whose dots plainly start at once.
+    is_plain = trailer.is_empty() or (dots[0] == 'U' and not trailer.has(:comment))
+    expect not (more_blanks.is_empty() and is_plain)
+    return
+  }
+
+  expect pattern == Pattern.from_bits(8, 3, dots)
+}
