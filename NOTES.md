@@ -30,4 +30,6 @@
 - The two outputs can't be one file. If one is a link to the other, and neither exists yet, that's
   refused only after the preview is written.
 - A PBM file holds one picture. Anything after it but white space, or a comment in P1, is refused.
+- A P4 header ends in exactly one white space character, so not in CR LF. If the first byte of dots
+  looks like a blank, white space after the last is refused too, since the file could mean either.
 - An option that's given twice is refused, so several protected areas go in one mask.

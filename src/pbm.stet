@@ -9,6 +9,7 @@ pub table Problem | message: Str {
   bad_dot         | "it has a dot that's neither 0 nor 1"
   truncated       | "it ends before its last dot"
   extra_data      | "it has more data after its last dot"
+  unclear_start   | "its dots could start in two places, since its header may end in extra blanks"
 }
 
 const digits = ascii_set("0123456789")
@@ -73,6 +74,10 @@ fn parse_binary(width: Side, height: Side, body: [u8]) -> Pattern fails Problem 
   size = row_size(width) * height
   if body.size < size { fail :truncated }
   if body.skip(size, spaces) < body.size { fail :extra_data }
+
+  // If the dots would also fit after another blank, as in CR LF, a wrong guess would shift them.
+  later = skip_comment(body)
+  if later.size > size and spaces.has(later[0]) { fail :unclear_start }
   Pattern.from_bits(width, height, copy body[..size])
 }
 

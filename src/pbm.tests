@@ -46,7 +46,7 @@ test "a file has to have just the dots that its header gives" {
 
 test "a binary header that ends in CR LF doesn't shift the dots" {
   // The last byte of dots looks like a space, so it could pass for white space after them.
-  expect parse(concat(["P4\r\n8 3\r\n", [0xff, 0x81, 0x20]])) fails _
+  expect parse(concat(["P4\r\n8 3\r\n", [0xff, 0x81, 0x20]])) fails :unclear_start
 }
 
 type Blank = space | tab | line_feed | carriage_return | comment
