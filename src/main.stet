@@ -158,9 +158,12 @@ fn check_distinct(output: cli.File, other: cli.File) fails Failure {
   }
 }
 
-// The first test sees through hard links, and the second works on files that don't exist yet.
 fn is_same_place(first: Path, second: Path) -> Bool {
-  io.is_same_file(first, second) or (io.is_within(first, second) and io.is_within(second, first))
+  if io.is_same_file(first, second) { return true }
+
+  // Only files that don't exist yet are compared by their paths, since a pipe has none.
+  if io.stat(first) is not none or io.stat(second) is not none { return false }
+  io.is_within(first, second) and io.is_within(second, first)
 }
 
 fn read_pattern(file: cli.File) -> Pattern fails Failure {
