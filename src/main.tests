@@ -53,6 +53,12 @@ test "an output that can't be written is reported" with scenarios {
   })
 }
 
+test "an input below a file is a bad input, and not a bad command line" with scenarios {
+  with_tool(() => {
+    expect run_command("pack in.pbm/x -o out") == refused(1, "in.pbm/x: it isn't a folder")
+  })
+}
+
 test "whatever fails, a packed file is whole or absent" with scenarios {
   with_tool(() => check_all_or_nothing("pack in.pbm -o out.dbp"))
 }
