@@ -59,6 +59,26 @@ test "an input below a file is a bad input, and not a bad command line" with sce
   })
 }
 
+test "any bad path exits with 1 as an input, and with 3 as an output" with scenarios {
+  bad = each("missing/x", "missing/deeper/x", "in.pbm/x", "in.pbm/", ".", "x".repeat(300))
+  (exit_code, command) = each(
+    (1, "pack {bad} -o out"),
+    (3, "pack in.pbm -o {bad}"),
+    (1, "unpack {bad} -o out"),
+    (3, "unpack in.dbp -o {bad}"),
+    (1, "shrink {bad} --max-run 4 -o out --preview p"),
+    (1, "shrink in.pbm --max-run 4 --protect {bad} -o out --preview p"),
+    (3, "shrink in.pbm --max-run 4 -o {bad} --preview p"),
+    (3, "shrink in.pbm --max-run 4 -o out --preview {bad}"),
+  )
+  with_tool(() => {
+    write_file("in.dbp", packed.pack(pbm.parse(small_pattern)))
+    ran = run_command(command)
+    expect ran.exit_code == exit_code and ran.stderr.starts_with("denim: {bad}: ")
+    expect read_file_bytes("out") is none
+  })
+}
+
 test "whatever fails, a packed file is whole or absent" with scenarios {
   with_tool(() => check_all_or_nothing("pack in.pbm -o out.dbp"))
 }
