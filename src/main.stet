@@ -124,7 +124,7 @@ fn run_shrink(input: cli.File, options: ShrinkOptions) fails Failure {
   claim before write(output, _) { differs_from_inputs(output) }
   claim if succeeds { write(options.out, _) returned _ }
 
-  check_distinct(options.preview, options.out)
+  check_outputs_differ(options.preview, options.out)
   check_distinct(options.out, input)
   check_distinct(options.preview, input)
   if options.protect is some(file) {
@@ -141,21 +141,34 @@ fn run_shrink(input: cli.File, options: ShrinkOptions) fails Failure {
   write(options.preview, preview.draw(original, shrunk.pattern))
 
   // If one output is a link to the other, that only shows once the file exists.
-  check_distinct(options.out, options.preview)
+  check_outputs_differ(options.out, options.preview)
   write(options.out, shrunk.file)
 
   // Either file may be standard output, so the report stays out of it.
   io.print_error(report.describe(original, mask, shrunk))
 }
 
-// Refuses an output that would overwrite another of the command's files.
-fn check_distinct(output: cli.File, other: cli.File) fails Failure {
-  claim if succeeds { io.is_same_file(output.path(), other.path()) returned false }
+// Refuses an output that would overwrite an input. A missing input is left for `read` to report.
+fn check_distinct(output: cli.File, input: cli.File) fails Failure {
+  claim if succeeds { io.is_same_file(output.path(), input.path()) returned false }
 
-  is_same = is_same_place(output.path(), other.path()) catch e { fail :bad_usage(e.unquoted()) }
-  if is_same {
-    fail :bad_usage("writing {output.text()} would overwrite {other.text()}")
+  // The input is looked up first, so that any failure after that is the output's.
+  _ = io.stat(input.path()) catch e { fail :bad_input(e.unquoted()) }
+  is_same = io.is_same_file(output.path(), input.path()) catch e {
+    fail :write_failed(e.unquoted())
   }
+
+  if is_same { fail would_overwrite(output, input) }
+}
+
+// Refuses two outputs that are one file.
+fn check_outputs_differ(first: cli.File, second: cli.File) fails Failure {
+  is_same = is_same_place(first.path(), second.path()) catch e { fail :write_failed(e.unquoted()) }
+  if is_same { fail would_overwrite(first, second) }
+}
+
+fn would_overwrite(output: cli.File, other: cli.File) -> Failure {
+  :bad_usage("writing {output.text()} would overwrite {other.text()}")
 }
 
 fn is_same_place(first: Path, second: Path) -> Bool {
