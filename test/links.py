@@ -35,5 +35,4 @@ assert not os.path.exists("new")
 os.symlink("new", "link")
 for outputs in ["-o new --preview link", "-o link --preview new"]:
     expect_refusal(f"{SHRINK} {outputs}")
-    assert Path("new").read_bytes().startswith(b"\x89PNG")
-    os.remove("new")
+    assert not os.path.exists("new")
