@@ -1,5 +1,6 @@
 #!/usr/bin/env python3
 """Tries to overwrite a command's files under other names, on the real file system."""
+import itertools
 import os
 import subprocess
 from pathlib import Path
@@ -8,11 +9,17 @@ PATTERN = "P1 8 2 01000001 01000010"
 SHRINK = "shrink in.pbm --protect mask.pbm --max-run 4"
 
 
+def all_files():
+    return {path: path.read_bytes() for path in Path().iterdir() if path.is_file()}
+
+
 def expect_refusal(arguments, stdout=None):
+    """A command that's refused has to leave every file as it was, and make none."""
+    before = all_files()
     command = [os.environ["PROGRAM"], *arguments.split()]
     ran = subprocess.run(command, stdout=stdout, stderr=subprocess.PIPE, text=True)
     assert ran.returncode == 2 and "would overwrite" in ran.stderr, (arguments, ran)
-    assert Path("in.pbm").read_text() == Path("mask.pbm").read_text() == PATTERN
+    assert all_files() == before, arguments
 
 
 Path("in.pbm").write_text(PATTERN)
@@ -29,10 +36,15 @@ for name in ["in.pbm", "mask.pbm"]:
 
 with open("in.pbm", "a") as appended:
     expect_refusal("pack in.pbm -o /dev/stdout", appended)
-assert not os.path.exists("new")
 
-# One output is a link to the other, which doesn't exist yet.
+# The outputs are any two names for one file, whether or not it exists yet.
+os.mkdir("folder")
 os.symlink("new", "link")
-for outputs in ["-o new --preview link", "-o link --preview new"]:
-    expect_refusal(f"{SHRINK} {outputs}")
-    assert not os.path.exists("new")
+os.symlink("link", "link-to-link")
+os.symlink(os.path.abspath("new"), "absolute-link")
+os.symlink("../new", "folder/link")
+names = ["new", "here/new", "link", "link-to-link", "absolute-link", "folder/link", "here/link"]
+for _ in range(2):
+    for out, preview in itertools.product(names, names):
+        expect_refusal(f"{SHRINK} -o {out} --preview {preview}")
+    Path("new").write_text("an earlier output")
