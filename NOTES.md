@@ -27,8 +27,8 @@
 - The same input and options give the same file, on any number of cores.
 - An existing output is replaced, whole or not at all. The preview is written first, so a run that
   fails may leave a new preview beside an old packed file.
-- The two outputs can't be one file. If one is a link to the other, and neither exists yet, that's
-  refused only after the preview is written.
+- The two outputs can't be one file. That's refused before anything is written, unless only the disk
+  makes two new names one, as by ignoring case. Then it's refused after the preview is written.
 - A PBM file holds one picture. Anything after it but white space, or a comment in P1, is refused.
 - A P4 header ends in exactly one white space character, so not in CR LF. If the first byte of dots
   looks like a blank, white space after the last is refused too, since the file could mean either.

@@ -1,5 +1,6 @@
 // The command line and its files. No other module reads or writes anything.
 import cli
+import file_details
 import io
 import system
 import ./nudge { Passes }
@@ -140,7 +141,7 @@ fn run_shrink(input: cli.File, options: ShrinkOptions) fails Failure {
   // The packed file comes last, so that a run which fails to write leaves nothing new to burn.
   write(options.preview, preview.draw(original, shrunk.pattern))
 
-  // If one output is a link to the other, that only shows once the file exists.
+  // Two new names may only now prove to be one file, as on a disk that ignores case.
   check_outputs_differ(options.out, options.preview)
   write(options.out, shrunk.file)
 
@@ -174,9 +175,11 @@ fn would_overwrite(output: cli.File, other: cli.File) -> Failure {
 fn is_same_place(first: Path, second: Path) -> Bool {
   if io.is_same_file(first, second) { return true }
 
-  // Only files that don't exist yet are compared by their paths, since a pipe has none.
+  // Only files that don't exist yet are compared by their paths, since a pipe has none. Saving to a
+  // link would create the file that it leads to.
   if io.stat(first) is not none or io.stat(second) is not none { return false }
-  io.is_within(first, second) and io.is_within(second, first)
+  (one, other) = (file_details.resolve_link(first), file_details.resolve_link(second))
+  io.is_within(one, other) and io.is_within(other, one)
 }
 
 fn read_pattern(file: cli.File) -> Pattern fails Failure {

@@ -48,3 +48,12 @@ for _ in range(2):
     for out, preview in itertools.product(names, names):
         expect_refusal(f"{SHRINK} -o {out} --preview {preview}")
     Path("new").write_text("an earlier output")
+
+# The link is made after the first check, while the command waits for its pattern.
+os.mkfifo("pipe")
+arguments = "shrink pipe --max-run 4 -o late-link --preview preview".split()
+with subprocess.Popen([os.environ["PROGRAM"], *arguments]) as command:
+    with open("pipe", "w") as pipe:
+        os.symlink("preview", "late-link")
+        pipe.write(PATTERN)
+assert command.returncode == 2 and Path("preview").read_bytes().startswith(b"\x89PNG")
