@@ -17,3 +17,9 @@ test "the report, worked by hand" {
     saved      750 bytes (33.3%)
     """
 }
+
+test "the fading's change isn't rounded down" {
+  // The blurred view changes by 9 in 625, which is 1.44%.
+  shrunk = Shrunk { file: [0], pattern: drawn(".#. .#."), lossless_size: 2 }
+  expect describe(drawn("#.. ..#"), drawn("... ..."), shrunk).contains("at most 1.5%")
+}
