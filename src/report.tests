@@ -1,4 +1,4 @@
-import ./samples { drawn }
+import ./samples { SmallSide, drawn, noise, plain_darkness }
 
 test "the report, worked by hand" {
   shrunk = Shrunk {
@@ -22,4 +22,24 @@ test "the fading's change isn't rounded down" {
   // The blurred view changes by 9 in 625, which is 1.44%.
   shrunk = Shrunk { file: [0], pattern: drawn(".#. .#."), lossless_size: 2 }
   expect describe(drawn("#.. ..#"), drawn("... ..."), shrunk).contains("at most 1.5%")
+}
+
+test "the report gives the least bound, in tenths, that the fading's change stays within" (
+  width: SmallSide,
+  height: SmallSide,
+  darkness: u8,
+  seed: u8,
+) {
+  (original, nudged) = (noise(width, height, 128, seed), noise(width, height, darkness, seed))
+  var largest = 0
+  for y in 0..height {
+    for x in 0..width {
+      largest = max(largest, (plain_darkness(nudged, x, y) - plain_darkness(original, x, y)).abs())
+    }
+  }
+
+  report = describe(original, original, Shrunk { file: [0], pattern: nudged, lossless_size: 2 })
+  figure = report.cut_text("at most ").1?.cut('%').0 else panic("the report has the fading's line")
+  tenths = figure.replace(".", "").to_int() else panic("it has a number")
+  expect (tenths - 1) * 625 < largest * 1000 <= tenths * 625
 }
