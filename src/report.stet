@@ -12,7 +12,7 @@ pub fn describe(original: Pattern, mask: Pattern, shrunk: Shrunk) -> Text {
     pattern    {original.size_text()} dots, {burns.with_commas()} burned
     protected  {amount(mask.burn_count(), "dot")}
     moved      {amount(moved, "burn")}
-    fading     changed by at most {percent(drift, blur.full)}
+    fading     changed by at most {percent_rounded_up(drift, blur.full)}
     lossless   {amount(shrunk.lossless_size, "byte")}
     packed     {amount(shrunk.file.size, "byte")}
     saved      {amount(saved, "byte")} ({percent(saved, shrunk.lossless_size)})
@@ -31,3 +31,7 @@ fn amount(count: Int, noun: Str) -> Text {
 }
 
 fn percent(part: Int, whole: Int) -> Text { "{(100.0 * F64(part) / F64(whole)).to_fixed(1)}%" }
+
+fn percent_rounded_up(part: Int, whole: Int) -> Text {
+  percent((part * 1000).ceil_div(whole), 1000)
+}
