@@ -50,6 +50,12 @@ spec fn differs_from_inputs(output: cli.File) -> Bool {
 }
 
 fn main() -> u8 {
+  claim before run(given) {
+    any cli.read<Command> returned parsed { identical(given, parsed) }
+  }
+
+  claim if run called and result == 0 { run returned _ }
+
   command = cli.read<Command>("denim", reject_repeats: true) catch e { return cli.report(e) }
   run(command) catch failure {
     return match failure {
@@ -68,6 +74,14 @@ fn report_error(exit_code: u8, message: Str) -> u8 {
 
 fn run(command: Command) fails Failure {
   claim run_shrink.calls.size + run_pack.calls.size + run_unpack.calls.size <= 1
+
+  // Each command gets just the files and options that the user gave, and has to finish.
+  claim before run_shrink(input, options) { identical(command, :shrink(input, options)) }
+  claim before run_pack(input, out) { identical(command, :pack(input, Output { out })) }
+  claim before run_unpack(input, out) { identical(command, :unpack(input, Output { out })) }
+  claim if succeeds {
+    run_shrink returned _ or run_pack returned _ or run_unpack returned _
+  }
 
   match command {
     :shrink(input, options) => run_shrink(input, options)
@@ -112,7 +126,7 @@ fn run_shrink(input: cli.File, options: ShrinkOptions) fails Failure {
       any read_mask(named, _) returned mask {
         identical(from, input)
           and identical(named, options.protect)
-          and contents.size <= packed.pack(original).size
+          and (contents.size < packed.pack(original).size or contents == packed.pack(original))
           and rules.keeps_rules(original, packed.unpack(contents), mask, Limits {
             tile: options.tile,
             max_run: options.max_run,

@@ -22,6 +22,7 @@ pub fn shrink(original: Pattern, mask: Pattern, limits: Limits, passes: Passes) 
 
   // If nudging saves nothing, no dot moves.
   claim if result.file.size == result.lossless_size { result.pattern == original }
+  claim if result.file.size == result.lossless_size { result.file == packed.pack(original) }
 
   // Shrinking never turns a pattern that the cloth can take into one that it can't.
   claim if rules.is_safe_for_cloth(original, limits.max_run) {
