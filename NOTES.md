@@ -8,6 +8,13 @@
 - **What is the fabric limit?** It depends on the cloth, so `--max-run` has no default.
 - **What if the original already has a run over the limit?** It's accepted, since the spec only
   forbids creating one. Such a run may shrink or be split, and it never gains a dot.
+  The report doesn't warn of it.
+- **How large can a pattern be?** The spec gives no limit, so a side may be up to 2,147,483,647. A
+  tiny packed file can then ask `unpack` for more memory than there is. A limit would stop that.
+- **Must the preview and the packed file change together?** Each is replaced by itself, so a failed
+  run can leave them mismatched. Preparing both first would make that rarer, except for pipes.
+- **May the report share a stream with an output?** It always goes to standard error, so
+  `-o /dev/stdout 2>&1` succeeds and gives a file that `unpack` refuses. `shrink` could refuse.
 
 ## Rules that must always hold
 1. Each tile has exactly as many burned dots as it had in my original.
@@ -20,7 +27,9 @@
 
 ## Other rules
 - Tiles start at the top left, and those at the right and bottom edges may be cut short.
-- One swap moves a burn to one of the eight dots around it. Several may take it anywhere in its tile.
+- One swap moves a burn to one of the eight dots around it. Several may take it anywhere in its
+  tile, except that no burn leaves its block of 128 by 128 dots.
+- A swap never makes a run of more than 31 burns, even if the fabric limit is higher.
 - In the blurred view, everything beyond the pattern's edges counts as a gap, and only the
   spots inside them are compared.
 - If nudging doesn't save at least a byte, no dot moves.

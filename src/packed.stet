@@ -115,7 +115,8 @@ fn decode_dots(width: Side, height: Side, input: [u8]) -> Pattern fails OutOfByt
   var decoder = Decoder.new(input)
   var predictions: Predictions = [Prediction(); neighborhood.count / 2]
 
-  // These grow as dots are decoded, so a false header runs out of input before it takes memory.
+  // These grow as dots are decoded, so a header alone takes no memory. That doesn't bound them,
+  // since a few bytes can stand for billions of gaps.
   var bits = List<u8>(), row = List<u8>()
   stride = row_size(width)
   for y in 0..height {
