@@ -3,9 +3,12 @@
 //   12 11 10  9  8
 //    7  6  5  4  3
 //    2  1  0          Bit 0 is the dot itself.
+//
+// With a repeat, bits 3 to 12 are the dots at its ten places instead.
 part proofs/neighborhood
 
-import ./pattern { Pattern, byte_at, row_is_padded, row_size }
+import ./pattern { Pattern, Side, byte_at, row_is_padded, row_size }
+import ./repeat { Repeat, reach }
 
 // Where each bit's dot is, as a step right and a step down from the dot itself.
 pub const places: List<(Int, Int)> =
@@ -15,16 +18,72 @@ pub const count = 1 << 13
 
 pub type Neighborhood = u16 where it < count
 
-// Holds three bytes from each of three rows, which is all that the middle byte's dots can see.
-pub type Strip { two_above: u32, above: u32, own: u32 }
+// Holds all that one byte's dots can see. `own` is that byte, between the two beside it, and
+// `others` has bits 3 to 12 of each dot's neighborhood.
+pub type Strip { others: [u16; 8], own: u32 }
 
-// Returns the strip around a byte of the last row.
+// Returns the strip around a byte of the last row, with no repeat.
 pub inline fn Strip.new(two_above: [u8], above: [u8], own: [u8], index: Int) -> Strip {
-  Strip {
-    two_above: three_bytes(two_above, index),
-    above: three_bytes(above, index),
-    own: three_bytes(own, index),
+  Strip { others: near_dots(two_above, above, index), own: three_bytes(own, index) }
+}
+
+inline fn near_dots(two_above: [u8], above: [u8], index: Int) -> [u16; 8] {
+  (upper, lower) = (three_bytes(two_above, index), three_bytes(above, index))
+  var others = [u16(0); 8]
+  for dot in 0..8 {
+    others[dot] = u16((((upper >> (13 - dot)) & 0b11111) << 5) | ((lower >> (13 - dot)) & 0b11111))
   }
+
+  others
+}
+
+// All the rows above the one that's being coded, laid out as in a Pattern.
+pub data Above { bits: [u8], width: Side }
+
+pub fn rows_above(pattern: Pattern, y: Size) -> Above {
+  require y < pattern.height
+
+  Above { bits: pattern.bits[..y * row_size(pattern.width)], width: pattern.width }
+}
+
+// Returns no bytes for a row beyond the top edge.
+inline fn Above.row(self, up: Int) -> [u8] {
+  require 1 <= up <= reach
+
+  stride = row_size(@width)
+  start = @bits.size - up * stride
+  if start < 0 { @bits[..0] } else { @bits[start..start + stride] }
+}
+
+// Returns the strip around a byte of the row that comes next.
+pub inline fn Above.strip(self, repeat: Repeat?, own: [u8], index: Size) -> Strip {
+  require index <= own.size
+
+  far = repeat else return Strip(@row(2), @row(1), own, index)
+  Strip { others: far_dots(far, self, own[..index]), own: three_bytes(own, index) }
+}
+
+// This is for the byte that follows `left` in its row, so it sees only what a decoder has.
+fn far_dots(repeat: Repeat, above: Above, left: [u8]) -> [u16; 8] {
+  var others = [u16(0); 8]
+  for place in reverse repeat.places {
+    row = if place.down == 0 { left } else { above.row(-place.down) }
+    index = left.size + (place.right >> 3)
+    pair = (u32(byte_at(row, index)) << 8) | byte_at(row, index + 1)
+    dots = spread[u8.wrap(pair >> (8 - (place.right & 7)))]
+    for dot in 0..8 { others[dot] = (others[dot] <<% 1) | dots[dot] }
+  }
+
+  others
+}
+
+// Each entry has a byte's eight dots, from the left.
+const spread: List<[u16; 8]> = List.filled_by(256, byte => spread_dots(u8(byte)))
+
+fn spread_dots(byte: u8) -> [u16; 8] {
+  var dots = [u16(0); 8]
+  for dot in 0..8 { dots[dot] = (byte >> (7 - dot)) & 1 }
+  dots
 }
 
 inline fn three_bytes(row: [u8], middle: Int) -> u32 {
@@ -37,10 +96,7 @@ inline fn three_bytes(row: [u8], middle: Int) -> u32 {
 pub inline fn Strip.around(self, dot: Int) -> Neighborhood {
   require 0 <= dot < 8
 
-  two_above = (@two_above >> (13 - dot)) & 0b11111
-  above = (@above >> (13 - dot)) & 0b11111
-  own = (@own >> (15 - dot)) & 0b111
-  u16((two_above << 8) | (above << 3) | own)
+  ((@others[dot] & 0x3ff) << 3) | u16((@own >> (15 - dot)) & 0b111)
 }
 
 pub inline fn Strip.set(edit self, dot: Int, is_burn: Bool) {

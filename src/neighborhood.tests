@@ -1,4 +1,4 @@
-import ./samples { SmallSide, noise }
+import ./samples { SmallSide, any_repeat, noise }
 
 test "the places match the diagram" {
   expect places[..3] == [(0, 0), (-1, 0), (-2, 0)]
@@ -15,6 +15,22 @@ test "each bit is the dot at its place" (width: SmallSide, height: SmallSide, se
     for x, around in found {
       for bit, (right, down) in places {
         expect ((around >> bit) & 1 == 1) == pattern.is_burned(x + right, y + down)
+      }
+    }
+  }
+}
+
+test "with a repeat, the coder sees the two dots before, and those at its places" (seed: Int) {
+  (pattern, repeat) = (noise(83, 70, 128, seed), any_repeat(seed))
+  for y in [0, 1, 9, 63, 64, 69] {
+    for x in 0..pattern.width {
+      around = rows_above(pattern, y).strip(repeat, pattern.row(y), x / 8).around(x % 8)
+      for bit in 0..3 {
+        expect ((around >> bit) & 1 == 1) == pattern.is_burned(x - bit, y)
+      }
+
+      for i, place in repeat.places {
+        expect ((around >> (3 + i)) & 1 == 1) == pattern.is_burned(x + place.right, y + place.down)
       }
     }
   }

@@ -1,8 +1,8 @@
-import ./samples { SmallSide, drawn, noise, pattern_by }
+import ./samples { SmallSide, any_repeat, drawn, noise, pattern_by, repeat_at, tiled }
 
 // Makes a file whose checksum is right, whatever else is wrong with it.
-fn forged(width: u32, height: u32, dots: [u8]) -> List<u8> {
-  var file = concat(["DBP1", width.be_bytes(), height.be_bytes(), dots])
+fn forged(width: u32, height: u32, dots: [u8], magic: Str = "DBP1") -> List<u8> {
+  var file = concat([magic, width.be_bytes(), height.be_bytes(), dots])
   file.put_be32(crc.crc32(0, file))
   file
 }
@@ -25,7 +25,7 @@ test "a regular pattern packs to almost nothing" {
 }
 
 test "a file with any bit flipped, or cut short anywhere, is refused" {
-  file = pack(noise(12, 9, 100, 1))
+  file = pack_with(noise(12, 9, 100, 1), each(none, some(any_repeat(1))))
   for at in 0..file.size {
     problem = if at < 4 { Problem.not_packed } else { :damaged }
     expect refusal(file[..at]) == problem
@@ -38,7 +38,7 @@ test "a file with any bit flipped, or cut short anywhere, is refused" {
 }
 
 test "a file with anything after it is refused" {
-  file = pack(noise(12, 9, 100, 1))
+  file = pack_with(noise(12, 9, 100, 1), each(none, some(any_repeat(1))))
   expect unpack(concat([file, each([0], file)])) fails :damaged
 }
 
@@ -56,4 +56,52 @@ test "a header that doesn't fit the dots is refused" {
 
 test "forged dots don't crash the decoder" (width: SmallSide, height: SmallSide, dots: List<u8>) {
   expect refusal(forged(u32(width), u32(height), dots)) != :not_packed
+}
+
+test "the format with a repeat, worked by hand" {
+  repeat = repeat_at([(-64, 0), (64, -64), (0, -1)])
+  places = concat([[0, 0, 128, 64], "\x40\x01".repeat(8)])
+
+  // As in a plain file, each of these dots has new neighbors.
+  expect pack_with(drawn("## .#"), repeat)
+    == forged(2, 2, concat([places, [0b0010_0000, 0, 0, 0]]), "DBP2")
+}
+
+test "unpacking undoes packing, with any repeat" (
+  width: u8,
+  height: SmallSide,
+  darkness: u8,
+  seed: Int,
+) {
+  pattern = noise(Int(width) / 2 + 1, height, darkness, seed)
+  expect unpack(pack_with(pattern, any_repeat(seed))) == pattern
+}
+
+test "with its repeat, a tiled pattern costs little more than one tile" {
+  pattern = tiled(256, 256, 64, 64)
+  file = pack_with(pattern, repeat_at([(-64, 0), (0, -64)]))
+  expect file.size < 2 * 64 * 64 / 8
+  expect unpack(file) == pattern
+}
+
+test "a place that's out of reach, or that a decoder doesn't have yet, is refused" {
+  (at, place) = (each(0, 18), each([u8(129), 1], [64, 65], [64, 0], [57, 0], [65, 0], [255, 255]))
+  var rest = concat(["\x38\x00".repeat(10), [0, 0, 0, 0]])
+  expect unpack(forged(1, 1, rest, "DBP2")) == drawn("#")
+  rest[at..at + 2].copy_from(place)
+  expect unpack(forged(1, 1, rest, "DBP2")) fails :damaged
+}
+
+test "a file that ends within its repeat or its first code is refused" {
+  expect unpack(forged(1, 1, List.filled(each(0..24), u8(1)), "DBP2")) fails :damaged
+}
+
+test "forged dots don't crash the decoder, with any repeat" (
+  width: SmallSide,
+  height: SmallSide,
+  seed: Int,
+  dots: List<u8>,
+) {
+  rest = concat([encode_repeat(any_repeat(seed)), dots])
+  expect refusal(forged(u32(width), u32(height), rest, "DBP2")) != :not_packed
 }

@@ -1,6 +1,7 @@
 // Patterns and helpers for the other tests to use.
 import random
 import ./pattern { Pattern, Side }
+import ./repeat { Place, Repeat, is_place, place_count }
 
 // Generated sides stay small, but cross a few bytes.
 pub type SmallSide = Int where 1 <= it <= 27
@@ -26,6 +27,36 @@ pub fn drawn(picture: Str) -> Pattern {
 pub fn noise(width: Side, height: Side, darkness: u8, seed: Int) -> Pattern {
   var rng = random.new(seed)
   pattern_by(width, height, (_, _) => rng.below(255) < darkness)
+}
+
+// The last place fills the rest.
+pub fn repeat_at(steps: [(Int, Int)]) -> Repeat {
+  var places = [Place { right: 0, down: -1 }; place_count]
+  for i in 0..place_count {
+    (right, down) = steps[min(i, steps.size - 1)]
+    places[i] = Place { right, down }
+  }
+
+  Repeat { places }
+}
+
+// Many of the places are near, in the dot's own row or as far off as they can be.
+pub fn any_repeat(seed: Int) -> Repeat {
+  var rng = random.new(seed), steps = List<(Int, Int)>()
+  while steps.size < place_count {
+    span = [2, 10, 64, 100][rng.below(4)]
+    right = (rng.below(2 * span + 1) - span).clamp(-64, 64)
+    down = (rng.below(span + 3) - span).clamp(-64, 0)
+    if is_place(right, down) { steps.push((right, down)) }
+  }
+
+  repeat_at(steps)
+}
+
+// Repeats a tile of noise.
+pub fn tiled(width: Side, height: Side, across: Side, down: Side) -> Pattern {
+  tile = noise(across, down, 100, 1)
+  pattern_by(width, height, (x, y) => tile.is_burned(x % across, y % down))
 }
 
 // The plain version of the blurred view, which follows the opening comment of blur.stet.

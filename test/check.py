@@ -80,15 +80,24 @@ def blurred(width, rows):
 
 
 def decode(file):
-    """Unpacks a file one dot at a time, as a laser's controller might."""
-    assert file[:4] == b"DBP1" and zlib.crc32(file[:-4]) == int.from_bytes(file[-4:], "big")
-    width, height, code = (int.from_bytes(file[at : at + 4], "big") for at in (4, 8, 12))
-    rest, low, high = iter(file[16:-4]), 0, 0xFFFFFFFF
-    predictions, rows = {}, ["0" * (width + 4)] * 2
-    for _ in range(height):
-        row = "00"
+    """Unpacks a file one dot at a time by FORMAT.md, as a laser's controller might."""
+    assert zlib.crc32(file[:-4]) == int.from_bytes(file[-4:], "big")
+    width, height = (int.from_bytes(file[at : at + 4], "big") for at in (4, 8))
+    if file[:4] == b"DBP1":
+        places, coded = [(across, up) for across in range(62, 67) for up in (1, 2)], file[12:-4]
+    else:
+        assert file[:4] == b"DBP2"
+        places, coded = list(zip(file[12:32:2], file[13:32:2])), file[32:-4]
+    assert all(across <= (128 if up else 56) and up <= 64 for across, up in places)
+    places += [(63, 0), (62, 0)]
+
+    # Each row has 64 gaps on either side, and there are 64 rows of gaps on top.
+    code, rest, low, high = int.from_bytes(coded[:4], "big"), iter(coded[4:]), 0, 0xFFFFFFFF
+    predictions, rows = {}, [["0"] * (width + 128) for _ in range(64 + height)]
+    for y in range(64, 64 + height):
+        sources = [(rows[y - up], across) for across, up in places]
         for x in range(width):
-            neighbors = rows[-2][x : x + 5] + rows[-1][x : x + 5] + row[-2:]
+            neighbors = "".join([row[x + across] for row, across in sources])
             chance, seen = predictions.get(neighbors, (1 << 31, 0))
             split = low + ((high - low) * (chance >> 16) >> 16)
             is_burn = code <= split
@@ -98,7 +107,6 @@ def decode(file):
                 code = (code << 8 | next(rest)) & 0xFFFFFFFF
             chance += (is_burn * 0xFFFFFFFF - chance) * (131072 // (2 * seen + 3)) >> 16
             predictions[neighbors] = chance, min(seen + 1, 127)
-            row += "01"[is_burn]
-        rows.append(row + "00")
+            rows[y][64 + x] = "01"[is_burn]
     assert next(rest, None) is None
-    return width, [int(row[2:-2], 2) for row in rows[2:]]
+    return width, [int("".join(row[64:-64]), 2) for row in rows[64:]]
