@@ -99,3 +99,19 @@ pub fn Pattern.row(self, y: Int) -> [u8] {
 
 // Returns eight dots of a row, which are gaps beyond its ends.
 pub fn byte_at(row: [u8], index: Int) -> u8 { row.get(index) else 0 }
+
+// Returns the 64 dots of a row that start at x, with the leftmost in the highest bit.
+pub inline fn word_at(row: [u8], x: Int) -> u64 {
+  (index, skipped) = (x >> 3, x & 7)
+  eight = row.be64(index) else word_over_edge(row, index)
+  (eight <<% skipped) | (u64(byte_at(row, index + 8)) >> (8 - skipped))
+}
+
+fn word_over_edge(row: [u8], index: Int) -> u64 {
+  var word = u64(0)
+  for at in max(index, 0)..min(index + 8, row.size) {
+    word |= u64(row[at]) << (56 - 8 * (at - index))
+  }
+
+  word
+}

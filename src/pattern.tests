@@ -1,4 +1,4 @@
-import ./samples { drawn }
+import ./samples { SmallSide, drawn, noise }
 
 test "the highest bit is the leftmost dot, and rows are padded" {
   expect drawn("#.......# .#......#").bits == [0x80, 0x80, 0x40, 0x80]
@@ -21,4 +21,16 @@ test "a block of dots is flipped in place" {
   var pattern = drawn("#.......... .........##")
   pattern.flip_all(drawn("##"), 8, 1)
   expect pattern == drawn("#.......... ........#.#")
+}
+
+test "a word has the 64 dots from any start" (width: u8, height: SmallSide, seed: Int) {
+  pattern = noise(Int(width) + 1, height, 128, seed)
+  for y in [-1, 0, height / 2, height - 1, height] {
+    for x in -70..pattern.width + 2 {
+      word = word_at(pattern.row(y), x)
+      for dot in 0..64 {
+        expect ((word >> (63 - dot)) & 1 == 1) == pattern.is_burned(x + dot, y)
+      }
+    }
+  }
 }

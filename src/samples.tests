@@ -1,4 +1,5 @@
 // Patterns and helpers for the other tests to use.
+import math { tau }
 import random
 import ./pattern { Pattern, Side }
 import ./repeat { Place, Repeat, is_place, place_count }
@@ -57,6 +58,23 @@ pub fn any_repeat(seed: Int) -> Repeat {
 pub fn tiled(width: Side, height: Side, across: Side, down: Side) -> Pattern {
   tile = noise(across, down, 100, 1)
   pattern_by(width, height, (x, y) => tile.is_burned(x % across, y % down))
+}
+
+// A fade under a halftone screen that's turned by some degrees. Grain varies each dot's shade by up
+// to that share of itself.
+pub fn screened(width: Side, height: Side, degrees: F64, grain: F64) -> Pattern {
+  var rng = random.new(1)
+  (sin, cos) = (degrees.to_radians().sin(), degrees.to_radians().cos())
+  pattern_by(width, height, (x, y) => {
+    (u, v) = (F64(x) * cos + F64(y) * sin, F64(y) * cos - F64(x) * sin)
+    threshold = 0.5 + ((tau * u / 6.0).cos() + (tau * v / 6.0).cos()) / 4.0
+    fade(width, height, x, y) * (1.0 + grain * (2.0 * rng.float() - 1.0)) > threshold
+  })
+}
+
+pub fn fade(width: Side, height: Side, x: Int, y: Int) -> F64 {
+  (across, down) = (F64(x) / F64(width) - 0.5, F64(y) / F64(height) - 0.5)
+  0.6 * (-11.0 * (across * across + down * down)).exp()
 }
 
 // The plain version of the blurred view, which follows the opening comment of blur.stet.
