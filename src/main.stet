@@ -15,7 +15,7 @@ import ./shrink
 // Makes laser fading patterns smaller. Patterns are PBM files, in which black is a burn.
 type Command =
   | shrink(pattern: cli.File, ShrinkOptions)  // nudge a pattern's dots, and pack it
-  | pack(pattern: cli.File, Output)           // pack a pattern exactly as it is
+  | pack(pattern: cli.File, PackOptions)      // pack a pattern exactly as it is
   | unpack(packed: cli.File, Output)          // turn a packed pattern back into a PBM file
 
 data ShrinkOptions {
@@ -28,12 +28,18 @@ data ShrinkOptions {
   passes: Passes = 12,     // how many times to go over the pattern
 }
 
+data PackOptions {
+  out: cli.File,  // where to write the packed pattern
+  plain: Bool,    // use no repeat, for a laser that only loads plain files
+}
+
 data Output {
   out: cli.File,  // where to write the result
 }
 
 Command is cli.Cli
 ShrinkOptions is cli.Cli { out as "-o --out" }
+PackOptions is cli.Cli { out as "-o --out" }
 Output is cli.Cli { out as "-o --out" }
 
 // Each case holds the message for the user.
@@ -57,6 +63,10 @@ fn main() -> u8 {
   claim if run called and result == 0 { run returned _ }
 
   command = cli.read<Command>("denim", reject_repeats: true) catch e { return cli.report(e) }
+  if is_given_twice("--plain") {
+    return report_error(2, "--plain was given twice (see --help)")
+  }
+
   run(command) catch failure {
     return match failure {
       :bad_input(message) => report_error(1, message)
@@ -68,6 +78,13 @@ fn main() -> u8 {
   0
 }
 
+// `reject_repeats` only covers the options that take a value.
+fn is_given_twice(flag: Str) -> Bool {
+  words = Env.args()
+  options_end = words.find_where(word => word == "--") else words.size
+  words[..options_end].count(word => word == flag) > 1
+}
+
 fn report_error(exit_code: u8, message: Str) -> u8 {
   io.report(exit_code, "denim: {system.unquoted_line(message)}")
 }
@@ -77,7 +94,7 @@ fn run(command: Command) fails Failure {
 
   // Each command gets just the files and options that the user gave, and has to finish.
   claim before run_shrink(input, options) { identical(command, :shrink(input, options)) }
-  claim before run_pack(input, out) { identical(command, :pack(input, Output { out })) }
+  claim before run_pack(input, options) { identical(command, :pack(input, options)) }
   claim before run_unpack(input, out) { identical(command, :unpack(input, Output { out })) }
   claim if succeeds {
     run_shrink returned _ or run_pack returned _ or run_unpack returned _
@@ -85,24 +102,24 @@ fn run(command: Command) fails Failure {
 
   match command {
     :shrink(input, options) => run_shrink(input, options)
-    :pack(input, output) => run_pack(input, output.out)
+    :pack(input, options) => run_pack(input, options)
     :unpack(input, output) => run_unpack(input, output.out)
   }
 }
 
-fn run_pack(input: cli.File, out: cli.File) fails Failure {
+fn run_pack(input: cli.File, options: PackOptions) fails Failure {
   // This needs no check as it runs, since `pack` is proved to unpack to its pattern.
   claim before write(_, contents) {
     any read_pattern(from) returned original {
-      identical(from, input) and contents == packed.pack(original)
+      identical(from, input) and contents == packed.pack(original, options.plain)
     }
   }
 
   claim before write(output, _) { differs_from_inputs(output) }
-  claim if succeeds { write(out, _) returned _ }
+  claim if succeeds { write(options.out, _) returned _ }
 
-  check_distinct(out, input)
-  write(out, packed.pack(read_pattern(input)))
+  check_distinct(options.out, input)
+  write(options.out, packed.pack(read_pattern(input), options.plain))
 }
 
 fn run_unpack(input: cli.File, out: cli.File) fails Failure {
@@ -126,7 +143,8 @@ fn run_shrink(input: cli.File, options: ShrinkOptions) fails Failure {
       any read_mask(named, _) returned mask {
         identical(from, input)
           and identical(named, options.protect)
-          and (contents.size < packed.pack(original).size or contents == packed.pack(original))
+          and (contents.size < packed.pack(original, true).size
+            or contents == packed.pack(original, true))
           and rules.keeps_rules(original, packed.unpack(contents), mask, Limits {
             tile: options.tile,
             max_run: options.max_run,

@@ -6,6 +6,22 @@ import ./samples { noise, pattern_by }
 
 const small_pattern = "P1 8 2 01000001 01000010"
 
+// Each word is a row of a tile of 48 by 40 dots.
+const tile_rows = """
+  ox9yim TcfipZ GnzPbD FDyFKm 51zfFo WbSrHA E56yUh Qqg0ey N1ygQd vpSfF5
+  PH5nLZ jMeI8c FSmj83 LDUL4C sJw24B ikWMgI SuSw8P 1FGNmt jwHsGQ eZ52G6
+  SIowp6 asvorc Bqyt1T 5AlQzh k7Q2bm XkthaY Wyv1kK B5oiAK CAAfLe sTgcfQ
+  gWHHxj Z7GFTj Memb6i vyQKhV twu9xa P1Fnd4 Nc493W Z0Lllv BChfmM oFZEYj
+  """
+
+fn tile_file() -> Text {
+  var band = ""
+  for row in tile_rows.words() { band.add(row.repeat(6)) }
+  "P4\n288 200\n" + band.repeat(5)
+}
+
+fn written(path: Str) -> List<u8> { read_file_bytes(path) else panic("the command succeeded") }
+
 fn with_tool(scene: fn()) {
   scenarios.run(main, autostart: false, files: [("in.pbm", small_pattern)], scene)
 }
@@ -19,6 +35,43 @@ test "pack and unpack give back the same dots" with scenarios {
     expect run_command("pack in.pbm -o in.dbp") == CommandResult {}
     expect run_command("unpack in.dbp -o out.pbm") == CommandResult {}
     expect read_file("out.pbm") == "P4\n8 2\nAB"
+  })
+}
+
+test "pack uses a repeat unless it's told not to, and unpack reads either kind" with scenarios {
+  with_tool(() => {
+    write_file("tile.pbm", tile_file())
+    expect run_command("pack tile.pbm -o tile.dbp") == CommandResult {}
+    expect run_command("pack tile.pbm --plain -o old.dbp") == CommandResult {}
+    expect written("tile.dbp").starts_with("DBP2") and written("tile.dbp").size < 2468 / 4
+
+    // These are the size and the checksum from before there were repeats.
+    plain = written("old.dbp")
+    expect plain.starts_with("DBP1") and plain.size == 2468 and plain.be32(2464) == 0xd5ea_8077
+
+    expect run_command("unpack {each("tile.dbp", "old.dbp")} -o out.pbm") == CommandResult {}
+    expect read_file("out.pbm") == tile_file()
+  })
+}
+
+test "--plain takes no value, can't be given twice, and isn't for unpack" with scenarios {
+  with_tool(() => {
+    ran = run_command(
+      each(
+        "pack in.pbm -o out --plain=1",
+        "pack in.pbm -o out --plain --plain",
+        "unpack in.dbp -o out --plain",
+      )
+    )
+    expect ran.exit_code == 2 and ran.stderr.contains("--plain")
+    expect read_file_bytes("out") is none
+  })
+}
+
+test "a damaged file with a repeat is refused as damaged" with scenarios {
+  with_tool(() => {
+    write_file("bad.dbp", "DBP2 and then nothing that a packer wrote")
+    expect run_command("unpack bad.dbp -o out") == refused(1, "bad.dbp: it's damaged or incomplete")
   })
 }
 

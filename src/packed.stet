@@ -11,7 +11,9 @@
 part proofs/packed
 
 import crc
+import parallel
 import ./coder { Decoder, Dots, Encoder, OutOfBytes, Prediction }
+import ./finder
 import ./neighborhood { Above, Strip, is_below, rows_above, strip_at }
 import ./pattern { Pattern, Side, byte_at, row_size }
 import ./repeat { Place, Repeat, is_place, place_count, reach }
@@ -30,11 +32,18 @@ const checksum_size = 4
 // There's one prediction for each arrangement of a dot's neighbors.
 type Predictions = [Prediction; neighborhood.count / 2]
 
-pub fn pack(pattern: Pattern) -> List<u8> {
+// Packs a pattern exactly as it is. Its repeat is used only if that makes the file smaller.
+pub fn pack(pattern: Pattern, is_plain: Bool = false) -> List<u8> {
   claim unpack(result) == pattern
+  claim result.size < pack_with(pattern, none).size or result == pack_with(pattern, none)
+  claim if is_plain { result == pack_with(pattern, none) }
   claim terminates
 
-  pack_with(pattern, none)
+  if is_plain { return pack_with(pattern, none) }
+  repeat = finder.find_repeat(pattern) else return pack_with(pattern, none)
+  (plain, repeating) =
+    parallel.both_complete(() => pack_with(pattern, none), () => pack_with(pattern, repeat))
+  if repeating.size < plain.size { repeating } else { plain }
 }
 
 // With no repeat, this makes a plain file.

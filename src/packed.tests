@@ -105,3 +105,17 @@ test "forged dots don't crash the decoder, with any repeat" (
   rest = concat([encode_repeat(any_repeat(seed)), dots])
   expect refusal(forged(u32(width), u32(height), rest, "DBP2")) != :not_packed
 }
+
+test "a repeat is used only if the file is smaller for it" {
+  // As the row grows, the repeat comes to pay for its 20 bytes, and at one width it just ties.
+  var savings = Set<Int>()
+  for width in 100..400 by 4 {
+    pattern = tiled(width, 1, 61, 1)
+    (plain, repeating) = (pack_with(pattern, none), pack_with(pattern, finder.find_repeat(pattern)))
+    if uses_repeat(repeating) { savings.add((plain.size - repeating.size).sign()) }
+    expect pack(pattern) == if repeating.size < plain.size { repeating } else { plain }
+    expect pack(pattern, is_plain: true) == plain
+  }
+
+  expect savings == Set.of([-1, 0, 1])
+}

@@ -15,14 +15,16 @@ pub data Shrunk {
 // A burn in the mask protects that dot.
 pub fn shrink(original: Pattern, mask: Pattern, limits: Limits, passes: Passes) -> Shrunk {
   require mask.is_same_size(original)
-  claim result.lossless_size == packed.pack(original).size
-  claim result.file.size <= packed.pack(original).size
+  claim result.lossless_size == packed.pack_with(original, none).size
+  claim result.file.size <= packed.pack_with(original, none).size
   claim packed.unpack(result.file) == result.pattern
   claim rules.keeps_rules(original, result.pattern, mask, limits)
 
   // If nudging saves nothing, no dot moves.
   claim if result.file.size == result.lossless_size { result.pattern == original }
-  claim if result.file.size == result.lossless_size { result.file == packed.pack(original) }
+  claim if result.file.size == result.lossless_size {
+    result.file == packed.pack_with(original, none)
+  }
 
   // Shrinking never turns a pattern that the cloth can take into one that it can't.
   claim if rules.is_safe_for_cloth(original, limits.max_run) {
@@ -34,8 +36,10 @@ pub fn shrink(original: Pattern, mask: Pattern, limits: Limits, passes: Passes) 
 
 // Packs the proposed pattern if that saves anything, and otherwise the original.
 fn pack_best(original: Pattern, proposed: Pattern, mask: Pattern, limits: Limits) -> Shrunk {
-  (lossless, nudged) =
-    parallel.both_complete(() => packed.pack(original), () => packed.pack(proposed))
+  (lossless, nudged) = parallel.both_complete(
+    () => packed.pack_with(original, none),
+    () => packed.pack_with(proposed, none),
+  )
   lossless_size = lossless.size
   is_smaller = nudged.size < lossless_size
   file = if is_smaller { nudged } else { lossless }
