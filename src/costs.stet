@@ -5,6 +5,7 @@
 import parallel
 import ./neighborhood
 import ./pattern { Pattern }
+import ./repeat { Repeat }
 
 // Costs are in 64ths of a bit.
 pub const one_bit = 64
@@ -18,8 +19,8 @@ const prior = 0.4
 // There's an entry for every u16, so that the search's lookups need no bounds check.
 pub type Costs { by_neighborhood: List<u16> } where by_neighborhood.size == 1 << 16
 
-pub fn learn(pattern: Pattern) -> Costs {
-  counts = count_neighborhoods(pattern)
+pub fn learn(pattern: Pattern, repeat: Repeat? = none) -> Costs {
+  counts = count_neighborhoods(pattern, repeat)
   var by_neighborhood = List.filled(1 << 16, u16(0))
   for around, count in counts {
     (same, other) = (F64(count) + prior, F64(counts[around ^ 1]) + prior)
@@ -32,12 +33,19 @@ pub fn learn(pattern: Pattern) -> Costs {
 
 pub inline fn Costs.of(self, around: u16) -> Int { @by_neighborhood[around] }
 
-fn count_neighborhoods(pattern: Pattern) -> List<Int> {
+fn count_neighborhoods(pattern: Pattern, repeat: Repeat?) -> List<Int> {
+  far_places = repeat.map(far => neighborhood.places_with(far))
   parallel.fold(
     pattern.height,
     16,
     List.filled(neighborhood.count, 0),
-    (edit counts, y) => neighborhood.each_in_row(pattern, y, around => { counts[around] += 1 }),
+    (edit counts, y) => {
+      if far_places is some(places) {
+        neighborhood.each_in_row_from(pattern, places, y, around => { counts[around] += 1 })
+      } else {
+        neighborhood.each_in_row(pattern, y, around => { counts[around] += 1 })
+      }
+    },
     (edit counts, take part) => {
       for around, count in part { counts[around] += count }
     },

@@ -7,12 +7,16 @@
 // With a repeat, bits 3 to 12 are the dots at its ten places instead.
 part proofs/neighborhood
 
-import ./pattern { Pattern, Side, byte_at, row_is_padded, row_size }
+import ./pattern { Pattern, Side, byte_at, row_is_padded, row_size, word_at }
 import ./repeat { Repeat, reach }
 
 // Where each bit's dot is, as a step right and a step down from the dot itself.
 pub const places: List<(Int, Int)> =
   [(0, 0), (-1, 0), (-2, 0)] + List.filled_by(10, i => (2 - i % 5, -1 - i / 5))
+
+pub fn places_with(repeat: Repeat) -> List<(Int, Int)> {
+  places[..3] + repeat.places.map(place => (place.right, place.down))
+}
 
 pub const count = 1 << 13
 
@@ -114,5 +118,47 @@ pub inline fn each_in_row(pattern: Pattern, y: Int, visit: fn(Neighborhood)) {
   for index in 0..row_size(pattern.width) {
     strip = Strip(two_above, above, own, index)
     for dot in 0..min(8, pattern.width - index * 8) { visit(strip.around(dot)) }
+  }
+}
+
+// The search takes the neighborhoods of up to this many dots at once.
+pub const stretch = 256
+
+// Writes the neighborhoods of a stretch of dots, which may lie beyond the pattern's edges. It's for
+// the search, which unlike a decoder has the whole pattern.
+pub simd fn load_row(pattern: Pattern, from: [(Int, Int)], left: Int, y: Int, edit cells: [u16]) {
+  require from.size <= 16, cells.size <= stretch
+
+  var lanes = [u16(0); stretch]
+  for bit, (right, down) in from {
+    (row, x) = (pattern.row(y + down), left + right)
+    for index in 0..cells.size.ceil_div(64) {
+      word = word_at(row, x + index * 64)
+      if word == 0 { continue }
+      for quarter in 0..4 {
+        dots = u16.wrap(word >> (48 - 16 * quarter))
+        edit sixteen = lanes[index * 64 + quarter * 16..][..16]
+        for lane in 0..16 {
+          sixteen[lane] |= if dots & lane_bits[lane] == 0 { 0 } else { u16(1) << bit }
+        }
+      }
+    }
+  }
+
+  cells.copy_from(lanes[..cells.size])
+}
+
+// Each lane's dot, among sixteen whose leftmost is the highest bit.
+const lane_bits: [u16; 16] = [
+  32_768, 16_384, 8192, 4096, 2048, 1024, 512, 256, 128, 64, 32, 16, 8, 4, 2, 1,
+]
+
+// Does as `each_in_row` does, with each bit's dot taken from one of these places.
+pub inline fn each_in_row_from(pattern: Pattern, from: [(Int, Int)], y: Int, visit: fn(u16)) {
+  var cells = [u16(0); stretch]
+  for left in 0..pattern.width by stretch {
+    size = min(stretch, pattern.width - left)
+    load_row(pattern, from, left, y, edit cells[..size])
+    for around in cells[..size] { visit(around) }
   }
 }

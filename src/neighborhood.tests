@@ -35,3 +35,14 @@ test "with a repeat, the coder sees the two dots before, and those at its places
     }
   }
 }
+
+test "with a repeat, the search sees what the coder does" (width: u8, seed: Int) {
+  (pattern, repeat) = (noise(Int(width) * 2 + 1, 66, 128, seed), any_repeat(seed))
+  for y in [0, 9, 65] {
+    var found = List<u16>()
+    each_in_row_from(pattern, places_with(repeat), y, around => found.push(around))
+    expect found == List.filled_by(pattern.width, x => {
+      rows_above(pattern, y).strip(repeat, pattern.row(y), x / 8).around(x % 8)
+    })
+  }
+}

@@ -12,7 +12,7 @@ pub type Passes = Int where it >= 1
 pub fn nudge(job: Job, passes: Passes) -> Pattern {
   var pattern = copy job.original
   for passes_left in reverse 0..passes {
-    prices = costs.learn(pattern)
+    prices = costs.learn(pattern, job.repeat)
 
     // Blocks are searched side by side in four groups. Those in a group are a whole block apart,
     // which is further than a window reads, so none of them can miss another's swaps.

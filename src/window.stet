@@ -7,7 +7,9 @@ import ./blur
 import ./costs { Costs, one_bit, outside }
 import ./neighborhood { Strip }
 import ./pattern { Pattern }
+import ./repeat { Repeat }
 import ./rules { Limits }
+import ./surround { Surround }
 
 pub const block_side = 128
 
@@ -22,8 +24,9 @@ const drift_per_cost = 50
 // Undoing drift seldom pays for more than this, so a costlier swap isn't looked at any further.
 const most_drift_credit = one_bit
 
-// What stays the same throughout a search.
-pub data Job { original: read Pattern, mask: read Pattern, limits: Limits }
+// What stays the same throughout a search. The repeat is the one that the result is to be packed
+// with.
+pub data Job { original: read Pattern, mask: read Pattern, limits: Limits, repeat: Repeat? = none }
 
 pub data Dot { x: Int, y: Int }
 
@@ -34,6 +37,8 @@ table Direction | right: Int | down: Int {
   up            | 0          | -1
   up_right      | 1          | -1
 }
+
+const steps: List<(Int, Int)> = Direction.all.map(direction => (direction.right, direction.down))
 
 // The cells that a swap affects are counted from a corner this far before its later dot.
 const corner = 5 * stride + 8
@@ -83,6 +88,10 @@ type Window { width: Int, height: Int, cells: List<u16>, drift: List<i16> }
 // made if it keeps the rules and costs less than `slack`. The block has to start at a whole byte.
 pub fn search(job: Job, pattern: Pattern, origin: Dot, costs: Costs, slack: Int) -> Pattern {
   var window = Window(job.original, pattern, origin)
+  var surround = job.repeat.map(repeat => {
+    Surround(pattern, repeat, origin.x, origin.y, window.width, window.height, steps)
+  })
+
   var flips = Pattern.blank(window.width, window.height)
   tile = job.limits.tile
   by_column = List.filled_by(window.width, x => {
@@ -97,13 +106,20 @@ pub fn search(job: Job, pattern: Pattern, origin: Dot, costs: Costs, slack: Int)
       if candidates == 0 { continue }
       for move in moves {
         if candidates & move.partner_bit == 0 { continue }
-        allowance = slack - window.added_cost(at, move, costs)
+        added = if surround is some(far) {
+          far.added_cost(x, y, Int(move.direction), costs)
+        } else {
+          window.added_cost(at, move, costs)
+        }
+
+        allowance = slack - added
         if allowance <= -most_drift_credit { continue }
 
         (other_x, other_y) = (x + move.direction.right, y + move.direction.down)
         if job.mask.is_burned(origin.x + x, origin.y + y) { continue }
         if job.mask.is_burned(origin.x + other_x, origin.y + other_y) { continue }
         if window.try_swap(at, move, allowance, job.limits) {
+          if edit surround is some(far) { far.swap(x, y, Int(move.direction)) }
           flips.flip(x, y)
           flips.flip(other_x, other_y)
           break

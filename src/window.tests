@@ -1,4 +1,4 @@
-import ./samples { SmallSide, drawn, noise, pattern_by }
+import ./samples { SmallSide, any_repeat, drawn, noise, pattern_by, repeat_at, tiled }
 
 const top_left = Dot { x: 0, y: 0 }
 const loose = Limits { tile: 64, max_run: 64, tolerance: 100 }
@@ -32,6 +32,21 @@ test "a stray dot is moved back into line" {
   var nudged = copy stray
   nudged.flip_all(search(job, stray, top_left, costs.learn(stray), 0), 0, 0)
   expect nudged == grid
+}
+
+test "a stray dot is moved back to where the repeat has it" {
+  (tiles, repeat) = (tiled(120, 120, 20, 20), repeat_at([(-20, 0), (0, -20)]))
+  (right, down) = each(steps)
+  var x = 60
+  while tiles.is_burned(x, 70) == tiles.is_burned(x + right, 70 + down) { x += 1 }
+  stray = flipped(tiles, [Dot { x, y: 70 }, Dot { x: x + right, y: 70 + down }])
+
+  // The first tiles have too little to predict them, so their dots would be worth moving too.
+  mask = pattern_by(120, 120, (column, row) => column < 20 or row < 20)
+  job = Job { original: stray, mask, limits: Limits { ..loose, tile: 120 }, repeat }
+  var nudged = copy stray
+  nudged.flip_all(search(job, stray, top_left, costs.learn(stray, repeat), 0), 0, 0)
+  expect nudged == tiles
 }
 
 test "a swap's price and effects match starting afresh" (direction: Direction, seed: Int) {
@@ -69,8 +84,9 @@ test "even a reckless search keeps the rules" (
   tolerance: Tight,
 ) {
   (original, mask) = (noise(width, height, darkness, seed), noise(width, height, 30, Int(seed) + 1))
-  job = Job { original, mask, limits: Limits { tile, max_run, tolerance } }
-  prices = costs.learn(original)
+  repeat = each(none, some(any_repeat(seed)))
+  job = Job { original, mask, limits: Limits { tile, max_run, tolerance }, repeat }
+  prices = costs.learn(original, repeat)
   var nudged = copy original
   for _ in 0..3 {
     flips = search(job, nudged, top_left, prices, reckless)
