@@ -26,6 +26,7 @@ data ShrinkOptions {
   tile: Side = 8,          // the side of the tiles that keep their number of burns
   tolerance: Percent = 5,  // how many percent the blurred view may change at any dot
   passes: Passes = 12,     // how many times to go over the pattern
+  plain: Bool,             // use no repeat, for a laser that only loads plain files
 }
 
 data PackOptions {
@@ -143,8 +144,8 @@ fn run_shrink(input: cli.File, options: ShrinkOptions) fails Failure {
       any read_mask(named, _) returned mask {
         identical(from, input)
           and identical(named, options.protect)
-          and (contents.size < packed.pack(original, true).size
-            or contents == packed.pack(original, true))
+          and (contents.size < packed.pack(original, options.plain).size
+            or contents == packed.pack(original, options.plain))
           and rules.keeps_rules(original, packed.unpack(contents), mask, Limits {
             tile: options.tile,
             max_run: options.max_run,
@@ -168,7 +169,7 @@ fn run_shrink(input: cli.File, options: ShrinkOptions) fails Failure {
   original = read_pattern(input)
   mask = read_mask(options.protect, original)
   limits = Limits { tile: options.tile, max_run: options.max_run, tolerance: options.tolerance }
-  shrunk = shrink.shrink(original, mask, limits, options.passes)
+  shrunk = shrink.shrink(original, mask, limits, options.passes, options.plain)
 
   // The packed file comes last, so that a run which fails to write leaves nothing new to burn.
   write(options.preview, preview.draw(original, shrunk.pattern))

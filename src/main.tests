@@ -2,7 +2,7 @@
 import server/scenarios {
   CommandResult, check_all_or_nothing, read_file, read_file_bytes, run_command, write_file,
 }
-import ./samples { noise, pattern_by }
+import ./samples { bayer, noise, pattern_by }
 
 const small_pattern = "P1 8 2 01000001 01000010"
 
@@ -60,6 +60,7 @@ test "--plain takes no value, can't be given twice, and isn't for unpack" with s
       each(
         "pack in.pbm -o out --plain=1",
         "pack in.pbm -o out --plain --plain",
+        "shrink in.pbm --plain -o out --preview p --max-run 4 --plain",
         "unpack in.dbp -o out --plain",
       )
     )
@@ -172,6 +173,45 @@ test "shrink writes a smaller file that keeps the limits it's given" with scenar
     limits = Limits { tile: 5, max_run: 2, tolerance: 3 }
     expect rules.broken_rule(original, packed.unpack(file), mask, limits) is none
     expect read_file_bytes("out.png") == preview.draw(original, packed.unpack(file))
+  })
+}
+
+test "shrink --plain measures against the plain lossless version" with scenarios {
+  with_tool(() => {
+    write_file("tile.pbm", tile_file())
+    ran = run_command("shrink tile.pbm -o old.dbp --preview p --max-run 6 --tile 1 --plain")
+    expect ran.exit_code == 0 and ran.stdout == "" and written("old.dbp").starts_with("DBP1")
+    expect ran.stderr.ends_with(
+      "lossless   2,468 bytes\npacked     2,468 bytes\nsaved      0 bytes (0.0%)\nrepeat     none\n"
+    )
+
+    expect run_command("unpack old.dbp -o /dev/stdout") == CommandResult { stdout: tile_file() }
+  })
+}
+
+test "the preview and the report describe the file with a repeat, if that's written"
+    with scenarios {
+  original = bayer(240, 240)
+  with_tool(() => {
+    write_file("fade.pbm", pbm.format(original))
+    expect run_command("shrink fade.pbm -o old.dbp --preview p --max-run 6 --plain").exit_code == 0
+    ran = run_command("shrink fade.pbm -o fade.dbp --preview view.png --max-run 6")
+    file = written("fade.dbp")
+    expect ran.exit_code == 0 and ran.stdout == "" and file.starts_with("DBP2")
+    expect written("view.png") == preview.draw(original, packed.unpack(file))
+
+    (lossless_size, saving) = (packed.pack(original).size, written("old.dbp").size - file.size)
+    expect ran.stderr.contains("lossless   {lossless_size} bytes\npacked     {file.size} bytes\n")
+    expect ran.stderr.ends_with("\nrepeat     {saving.with_commas()} bytes smaller than plain\n")
+  })
+}
+
+test "a single dot has no repeat" with scenarios {
+  with_tool(() => {
+    write_file("dot.pbm", "P1\n1 1\n1\n")
+    ran = run_command("shrink dot.pbm -o dot.dbp --preview view.png --max-run 6")
+    expect ran.exit_code == 0 and ran.stderr.ends_with("\nrepeat     none\n")
+    expect written("dot.dbp").starts_with("DBP1")
   })
 }
 

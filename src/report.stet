@@ -1,5 +1,6 @@
 // Tells the user what shrinking saved, and what it changed.
 import ./blur
+import ./packed
 import ./pattern { Pattern }
 import ./shrink { Shrunk }
 
@@ -16,7 +17,13 @@ pub fn describe(original: Pattern, mask: Pattern, shrunk: Shrunk) -> Text {
     lossless   {amount(shrunk.lossless_size, "byte")}
     packed     {amount(shrunk.file.size, "byte")}
     saved      {amount(saved, "byte")} ({percent(saved, shrunk.lossless_size)})
+    repeat     {repeat_saving(shrunk)}
     """
+}
+
+fn repeat_saving(shrunk: Shrunk) -> Text {
+  if not packed.uses_repeat(shrunk.file) { return "none" }
+  "{amount(shrunk.plain_size - shrunk.file.size, "byte")} smaller than plain"
 }
 
 // Counts the burns that are where the original had a gap.

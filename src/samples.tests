@@ -72,7 +72,19 @@ pub fn screened(width: Side, height: Side, degrees: F64, grain: F64) -> Pattern 
   })
 }
 
-pub fn fade(width: Side, height: Side, x: Int, y: Int) -> F64 {
+// A fade that's dithered by an 8 by 8 Bayer matrix.
+pub fn bayer(width: Side, height: Side) -> Pattern {
+  pattern_by(width, height, (x, y) => {
+    var order = 0
+    for bit in 0..3 {
+      order = 4 * order + 2 * (((x ^ y) >> bit) & 1) + ((y >> bit) & 1)
+    }
+
+    fade(width, height, x, y) > (F64(order) + 0.5) / 64.0
+  })
+}
+
+fn fade(width: Side, height: Side, x: Int, y: Int) -> F64 {
   (across, down) = (F64(x) / F64(width) - 0.5, F64(y) / F64(height) - 0.5)
   0.6 * (-11.0 * (across * across + down * down)).exp()
 }

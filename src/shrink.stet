@@ -1,8 +1,10 @@
 // Turns an original into a packed file that's known to keep the rules.
 import parallel
+import ./finder
 import ./nudge { Passes }
 import ./packed
 import ./pattern { Pattern }
+import ./repeat { Repeat }
 import ./rules { Limits }
 import ./window { Job }
 
@@ -10,20 +12,34 @@ pub data Shrunk {
   file: List<u8>,
   pattern: Pattern,  // This is what the file unpacks to.
   lossless_size: Size,
+  plain_size: Size,  // This is the size that `is_plain` would have given.
+}
+
+// The best file of one kind, either plain or with a repeat.
+data Candidate {
+  file: List<u8>,
+  nudged: Pattern?,  // This is none if the file holds the original.
+  lossless_size: Size,
 }
 
 // A burn in the mask protects that dot.
-pub fn shrink(original: Pattern, mask: Pattern, limits: Limits, passes: Passes) -> Shrunk {
+pub fn shrink(
+  original: Pattern,
+  mask: Pattern,
+  limits: Limits,
+  passes: Passes,
+  is_plain: Bool = false,
+) -> Shrunk {
   require mask.is_same_size(original)
-  claim result.lossless_size == packed.pack_with(original, none).size
-  claim result.file.size <= packed.pack_with(original, none).size
+  claim result.lossless_size == packed.pack(original, is_plain).size
+  claim result.file.size <= packed.pack(original, is_plain).size
   claim packed.unpack(result.file) == result.pattern
   claim rules.keeps_rules(original, result.pattern, mask, limits)
 
   // If nudging saves nothing, no dot moves.
   claim if result.file.size == result.lossless_size { result.pattern == original }
   claim if result.file.size == result.lossless_size {
-    result.file == packed.pack_with(original, none)
+    result.file == packed.pack(original, is_plain)
   }
 
   // Shrinking never turns a pattern that the cloth can take into one that it can't.
@@ -31,25 +47,74 @@ pub fn shrink(original: Pattern, mask: Pattern, limits: Limits, passes: Passes) 
     rules.is_safe_for_cloth(result.pattern, limits.max_run)
   }
 
-  pack_best(original, nudge.nudge(Job { original, mask, limits }, passes), mask, limits)
+  // There's just one plain file for these inputs, and no result is larger.
+  claim result.plain_size == plain_file(original, mask, limits, passes).size
+  claim result.file.size <= result.plain_size
+  claim if is_plain { not packed.uses_repeat(result.file) }
+  claim packed.uses_repeat(result.file) or result.file == plain_file(original, mask, limits, passes)
+
+  // A repeat that's only as small as that is used only to keep every dot in its place.
+  claim if packed.uses_repeat(result.file) and result.file.size == result.plain_size {
+    result.pattern == original and result.plain_size < packed.pack(original, true).size
+  }
+
+  var best = propose(original, mask, limits, passes, none)
+  plain_size = best.file.size
+  var lossless_size = best.lossless_size
+  if not is_plain and finder.find_repeat(original) is some(repeat) {
+    repeating = propose(original, mask, limits, passes, repeat)
+    lossless_size = min(lossless_size, repeating.lossless_size)
+    if repeating.beats(best) { best = repeating }
+  }
+
+  pattern = checked_dots(best, original, mask, limits)
+  Shrunk { file: best.file, pattern, lossless_size, plain_size }
+}
+
+// For claims: the file that `shrink` makes with `is_plain`.
+pub fn plain_file(original: Pattern, mask: Pattern, limits: Limits, passes: Passes) -> List<u8> {
+  propose(original, mask, limits, passes, none).file
+}
+
+fn propose(
+  original: Pattern,
+  mask: Pattern,
+  limits: Limits,
+  passes: Passes,
+  repeat: Repeat?,
+) -> Candidate {
+  pack_best(original, nudge.nudge(Job { original, mask, limits, repeat }, passes), repeat)
 }
 
 // Packs the proposed pattern if that saves anything, and otherwise the original.
-fn pack_best(original: Pattern, proposed: Pattern, mask: Pattern, limits: Limits) -> Shrunk {
+fn pack_best(original: Pattern, take proposed: Pattern, repeat: Repeat?) -> Candidate {
   (lossless, nudged) = parallel.both_complete(
-    () => packed.pack_with(original, none),
-    () => packed.pack_with(proposed, none),
+    () => packed.pack_with(original, repeat),
+    () => packed.pack_with(proposed, repeat),
   )
   lossless_size = lossless.size
-  is_smaller = nudged.size < lossless_size
-  file = if is_smaller { nudged } else { lossless }
+  if nudged.size < lossless_size {
+    Candidate { file: nudged, nudged: proposed, lossless_size }
+  } else {
+    Candidate { file: lossless, nudged: none, lossless_size }
+  }
+}
 
-  // Cloth can't be unburned, so the rules are checked on the very dots that the laser will get.
-  pattern = packed.unpack(file) catch problem { panic("the packed file is bad: {problem.name}") }
-  if pattern != (if is_smaller { proposed } else { original }) { panic("packing changed a dot") }
+// The smaller file wins, and between two of one size, one with no dot moved.
+fn Candidate.beats(self, other: Candidate) -> Bool {
+  (@file.size, @nudged is not none) < (other.file.size, other.nudged is not none)
+}
+
+// Cloth can't be unburned, so the rules are checked on the very dots that the laser will get.
+fn checked_dots(chosen: Candidate, original: Pattern, mask: Pattern, limits: Limits) -> Pattern {
+  pattern = packed.unpack(chosen.file) catch problem {
+    panic("the packed file is bad: {problem.name}")
+  }
+
+  if pattern != (chosen.nudged else original) { panic("packing changed a dot") }
   if rules.broken_rule(original, pattern, mask, limits) is some(rule) {
     panic("the search broke a rule: {rule.name}")
   }
 
-  Shrunk { file, pattern, lossless_size }
+  pattern
 }
