@@ -22,23 +22,17 @@ pub const count = 1 << 13
 
 pub type Neighborhood = u16 where it < count
 
-// Holds all that one byte's dots can see. `own` is that byte, between the two beside it, and
-// `others` has bits 3 to 12 of each dot's neighborhood.
-pub type Strip { others: [u16; 8], own: u32 }
+// Holds three bytes from each of three rows, which is all that the middle byte's dots can see. With
+// a repeat, `far` has each dot's ten other neighbors, and the rows above aren't used.
+pub type Strip { two_above: u32 = 0, above: u32 = 0, own: u32, far: [u16; 8]? = none }
 
 // Returns the strip around a byte of the last row, with no repeat.
 pub inline fn Strip.new(two_above: [u8], above: [u8], own: [u8], index: Int) -> Strip {
-  Strip { others: near_dots(two_above, above, index), own: three_bytes(own, index) }
-}
-
-inline fn near_dots(two_above: [u8], above: [u8], index: Int) -> [u16; 8] {
-  (upper, lower) = (three_bytes(two_above, index), three_bytes(above, index))
-  var others = [u16(0); 8]
-  for dot in 0..8 {
-    others[dot] = u16((((upper >> (13 - dot)) & 0b11111) << 5) | ((lower >> (13 - dot)) & 0b11111))
+  Strip {
+    two_above: three_bytes(two_above, index),
+    above: three_bytes(above, index),
+    own: three_bytes(own, index),
   }
-
-  others
 }
 
 // All the rows above the one that's being coded, laid out as in a Pattern.
@@ -64,7 +58,7 @@ pub inline fn Above.strip(self, repeat: Repeat?, own: [u8], index: Size) -> Stri
   require index <= own.size
 
   far = repeat else return Strip(@row(2), @row(1), own, index)
-  Strip { others: far_dots(far, self, own[..index]), own: three_bytes(own, index) }
+  Strip { own: three_bytes(own, index), far: far_dots(far, self, own[..index]) }
 }
 
 // This is for the byte that follows `left` in its row, so it sees only what a decoder has.
@@ -100,7 +94,11 @@ inline fn three_bytes(row: [u8], middle: Int) -> u32 {
 pub inline fn Strip.around(self, dot: Int) -> Neighborhood {
   require 0 <= dot < 8
 
-  ((@others[dot] & 0x3ff) << 3) | u16((@own >> (15 - dot)) & 0b111)
+  own = (@own >> (15 - dot)) & 0b111
+  if @far is some(others) { return ((others[dot] & 0x3ff) << 3) | u16(own) }
+  two_above = (@two_above >> (13 - dot)) & 0b11111
+  above = (@above >> (13 - dot)) & 0b11111
+  u16((two_above << 8) | (above << 3) | own)
 }
 
 pub inline fn Strip.set(edit self, dot: Int, is_burn: Bool) {

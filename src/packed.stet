@@ -126,7 +126,12 @@ fn encode_dots(pattern: Pattern, repeat: Repeat?) -> List<u8> {
     invariant encoder.finished_with(dots_from(pattern, repeat, 0, y, predictions))
       == dots_of(pattern, repeat).coded()
 
-    encode_row(edit encoder, edit predictions, pattern, repeat, y)
+    // Each branch gets its own copy of the loops, so that a plain file pays nothing for repeats.
+    if repeat is none {
+      encode_row(edit encoder, edit predictions, pattern, none, y)
+    } else {
+      encode_row(edit encoder, edit predictions, pattern, repeat, y)
+    }
   }
 
   encoder.finish()
@@ -196,7 +201,13 @@ fn decode_dots(width: Side, height: Side, repeat: Repeat?, input: [u8]) -> Patte
       rows_follow_on(pattern, y, bits)
     }
 
-    decode_row(edit decoder, edit predictions, repeat, above, edit row)
+    // As in `encode_dots`, a plain file has its own copy of the loops.
+    if repeat is none {
+      decode_row(edit decoder, edit predictions, none, above, edit row)
+    } else {
+      decode_row(edit decoder, edit predictions, repeat, above, edit row)
+    }
+
     bits.extend(row)
     row.clear()
   }
