@@ -1,0 +1,57 @@
+"""Helpers for the scripts: fades of 1000 by 1400 dots, under thresholds that repeat."""
+import math
+import random
+
+WIDTH, HEIGHT = 1000, 1400
+
+
+def bayer(x, y):
+    order = 0
+    for bit in range(3):
+        order = 4 * order + 2 * ((x ^ y) >> bit & 1) + (y >> bit & 1)
+    return (order + 0.5) / 64
+
+
+def random_tile():
+    draw = random.Random(1).random
+    tile = [[draw() for _ in range(64)] for _ in range(64)]
+    return lambda x, y: tile[y % 64][x % 64]
+
+
+def screen(degrees):
+    cos, sin = math.cos(math.radians(degrees)), math.sin(math.radians(degrees))
+
+    def threshold(x, y):
+        u, v = x * cos + y * sin, y * cos - x * sin
+        return 0.5 + (math.cos(math.tau * u / 6) + math.cos(math.tau * v / 6)) / 4
+
+    return threshold
+
+
+def fade(threshold, grain=0):
+    """Returns the rows. Grain varies each dot's shade by up to that share of itself."""
+    draw = random.Random(2).uniform
+
+    def dot(x, y):
+        shade = 0.6 * math.exp(-11 * ((x / WIDTH - 0.5) ** 2 + (y / HEIGHT - 0.5) ** 2))
+        return "01"[shade * draw(1 - grain, 1 + grain) > threshold(x, y)]
+
+    return [int("".join([dot(x, y) for x in range(WIDTH)]), 2) for y in range(HEIGHT)]
+
+
+def save(path, rows, width=WIDTH):
+    with open(path, "wb") as file:
+        file.write(b"P4\n%d %d\n" % (width, len(rows)))
+        file.writelines(row.to_bytes(width // 8, "big") for row in rows)
+
+
+def filling_jeans(rows):
+    """Returns 8000 by 12,000 dots that are covered with copies of a fade."""
+    wide = [int.from_bytes(row.to_bytes(WIDTH // 8, "big") * 8, "big") for row in rows]
+    return (wide * 9)[:12_000]
+
+
+def on_blank_jeans(rows, left, top):
+    """Returns 8000 by 12,000 dots that are blank, apart from one fade."""
+    placed = [row << (8000 - WIDTH - left) for row in rows]
+    return [0] * top + placed + [0] * (12_000 - HEIGHT - top)

@@ -1,0 +1,45 @@
+#!/usr/bin/env python3
+"""Checks what a repeat has to save, and that --plain still writes what it did before repeats."""
+import hashlib
+
+from check import decode, expect_rules, parse_pbm, read, run
+from fades import HEIGHT, WIDTH, bayer, fade, on_blank_jeans, random_tile, save, screen
+
+
+def expect_a_quarter(rows, width=WIDTH):
+    save("fade.pbm", rows, width)
+    plain = run("pack fade.pbm --plain -o /dev/stdout")
+    run("pack fade.pbm -o fade.dbp")
+    assert plain[:4] == b"DBP1" and read("fade.dbp")[:4] == b"DBP2"
+    assert len(read("fade.dbp")) * 4 <= len(plain)
+    assert run("unpack fade.dbp -o /dev/stdout") == read("fade.pbm")
+
+
+def digest(path):
+    return hashlib.sha256(read(path)).hexdigest()[:16]
+
+
+dithered, tiled = fade(bayer), fade(random_tile())
+for rows in [dithered, fade(screen(15)), fade(screen(45)), tiled]:
+    expect_a_quarter(rows)
+assert decode(read("fade.dbp")) == (WIDTH, tiled)
+
+for left, top in [(0, 0), (7000, 10_600), (1237, 4321)]:
+    expect_a_quarter(on_blank_jeans(tiled, left, top), 8000)
+
+grainy = fade(screen(15), grain=0.2)
+save("grainy.pbm", grainy)
+run("shrink grainy.pbm --max-run 6 -o grainy.dbp --preview grainy.png")
+assert len(read("grainy.dbp")) <= 0.95 * len(run("pack grainy.pbm -o /dev/stdout"))
+width, nudged = decode(read("grainy.dbp"))
+assert parse_pbm(run("unpack grainy.dbp -o /dev/stdout")) == (width, nudged)
+expect_rules(width, grainy, nudged, [0] * HEIGHT, 6)
+
+# The digests are of the files that the program wrote before it knew of repeats.
+save("bayer.pbm", dithered)
+run("pack bayer.pbm --plain -o exact.dbp")
+run("shrink bayer.pbm --max-run 6 --plain -o bayer.dbp --preview bayer.png")
+assert len(read("bayer.dbp")) == 28_852
+assert digest("exact.dbp") == "4a54407e88c370a8"
+assert (digest("bayer.dbp"), digest("bayer.png")) == ("12663900e9298dfa", "acef41abac5a159b")
+assert run("unpack exact.dbp -o /dev/stdout") == read("bayer.pbm")
