@@ -6,7 +6,7 @@
 import masks
 import math { pi }
 import parallel
-import ./neighborhood
+import ./neighborhood { Neighborhood }
 import ./pattern { Pattern, word_at }
 import ./repeat { Place, Repeat, is_place, place_count, reach }
 
@@ -20,10 +20,12 @@ const shortlist_size = 200
 const most_cost = 0.97
 
 // Up to 64 dots of a row, starting at (x, y). `inside` marks those that are within the pattern.
-data Word { x: Int, y: Int, dots: u64, inside: u64 }
+data Word { x: Size, y: Size, dots: u64, inside: u64 }
 
 // Returns the same answer on any number of cores.
 pub fn find_repeat(pattern: Pattern) -> Repeat? {
+  claim terminates
+
   sample = take_sample(pattern)
   nearest = neighborhood.places[3..].map(((right, down)) => Place { right, down })
   (_, near_cost) = choose(pattern, sample, nearest)
@@ -37,14 +39,14 @@ pub fn find_repeat(pattern: Pattern) -> Repeat? {
 }
 
 fn take_sample(pattern: Pattern) -> List<Word> {
-  var count = 0, sample = List<Word>()
-  each_busy_word(pattern, _ => { count += 1 })
+  var count = 0.0, sample = List<Word>()
+  each_busy_word(pattern, _ => { count += 1.0 })
 
   // Steps of the golden ratio spread the sample evenly, and can't fall in with the rows' length.
   var phase = u32(0)
   each_busy_word(pattern, word => {
     phase +%= 0x9e37_79b9
-    if F64(phase) * F64(count) < F64(sample_size << 32) { sample.push(word) }
+    if F64(phase) * count < F64(sample_size << 32) { sample.push(word) }
   })
 
   sample
@@ -78,6 +80,8 @@ inline fn Word.seen_at(self, pattern: Pattern, place: Place) -> u64 {
 }
 
 fn shortlist(pattern: Pattern, sample: [Word]) -> List<Place> {
+  claim terminates
+
   var places = List<Place>()
   across = min(reach, pattern.width - 1)
   for up in 0..=min(reach, pattern.height - 1) {
@@ -102,51 +106,55 @@ simd fn likeness(pattern: Pattern, sample: [Word], place: Place) -> F64 {
   }
 
   if there == 0 or there == dots { return 0.0 }
-  F64(dots * both - here * there).powi(2) / F64(there * (dots - there))
+  covariance = F64(dots) * F64(both) - F64(here) * F64(there)
+  covariance * covariance / (F64(there) * F64(dots - there))
 }
 
 // Returns the places that it's worth taking from the candidates, and what the sample then costs.
 fn choose(pattern: Pattern, sample: [Word], candidates: [Place]) -> (List<Place>, F64) {
   var chosen = List<Place>()
   var groups = Groups(pattern, sample)
-  while chosen.size < place_count {
-    savings = parallel.map(candidates, place => groups.saving(pattern, sample, place))
-    best = savings.find_max_by(saving => saving) else break
-    if savings[best] <= 0.0 { break }
-    groups.split(pattern, sample, candidates[best])
-    chosen.push(candidates[best])
+  for _ in 0..place_count {
+    place = groups.best_place(pattern, candidates) else break
+    groups.split(pattern, place)
+    chosen.push(place)
   }
 
   (chosen, groups.cost())
 }
 
-// The sample's dots, grouped by their neighborhoods so far. Each word has one for each of its bits,
-// from the lowest, and `sizes` counts how often each neighborhood comes.
-type Groups { by_word: List<[u16; 64]>, sizes: List<Int> }
+// A word, and the neighborhood so far of the dot at each of its bits, from the lowest.
+data Member { word: Word, arounds: [Neighborhood; 64] }
+
+// The sample's dots, grouped by their neighborhoods so far. `sizes` counts how often each comes.
+type Groups { members: List<Member>, sizes: List<Size> } where sizes.size <= neighborhood.count
 
 // A neighborhood starts as the dot and the two before it.
 fn Groups.new(pattern: Pattern, sample: [Word]) -> Groups {
-  var groups = Groups { by_word: List.filled(sample.size, [u16(0); 64]), sizes: List.filled(8, 0) }
-  for i, word in sample {
+  var members = List<Member>(), sizes: List<Size> = List.filled(8, 0)
+  for word in sample {
+    var arounds: [Neighborhood; 64] = [0; 64]
     for back in 0..3 {
       each_bit(word_at(pattern.row(word.y), word.x - back), bit => {
-        groups.by_word[i][bit] |= u16(1) << back
+        arounds[bit] |= u16(1) << back
       })
     }
 
-    each_bit(word.inside, bit => { groups.sizes[groups.by_word[i][bit]] += 1 })
+    each_bit(word.inside, bit => { sizes[arounds[bit]] += 1 })
+    members.push(Member { word, arounds })
   }
 
-  groups
+  Groups { members, sizes }
 }
 
 // Adds the dot at a place to each neighborhood, as its highest bit.
-fn Groups.split(edit self, pattern: Pattern, sample: [Word], place: Place) {
+fn Groups.split(edit self, pattern: Pattern, place: Place) {
   new_bit = u16(@sizes.size)
   @sizes.grow_by(new_bit, 0)
-  for i, word in sample {
-    each_bit(word.seen_at(pattern, place), bit => {
-      edit around = @by_word[i][bit]
+  for i in 0..@members.size {
+    seen = @members[i].word.seen_at(pattern, place)
+    each_bit(seen, bit => {
+      edit around = @members[i].arounds[bit]
       @sizes[around] -= 1
       around |= new_bit
       @sizes[around] += 1
@@ -154,16 +162,33 @@ fn Groups.split(edit self, pattern: Pattern, sample: [Word], place: Place) {
   }
 }
 
+// Returns the first of the candidates that save the most, if any saves anything.
+fn Groups.best_place(self, pattern: Pattern, candidates: [Place]) -> Place? {
+  claim terminates
+
+  savings = parallel.map(candidates, place => (@saving(pattern, place), place))
+  (saving, best) = try savings.max_by(((saved, _)) => saved)
+  if saving > 0.0 { best } else { none }
+}
+
 // Returns how much `split` would lower the cost.
-simd fn Groups.saving(self, pattern: Pattern, sample: [Word], place: Place) -> F64 {
-  var moved = List.filled(@sizes.size, 0)
-  for i, word in sample {
-    arounds = @by_word[i][..]
-    each_bit(word.seen_at(pattern, place), bit => { moved[arounds[bit]] += 1 })
+simd fn Groups.saving(self, pattern: Pattern, place: Place) -> F64 {
+  var moved: [Size; neighborhood.count] = [0; neighborhood.count]
+  for i, member in @members {
+    invariant every around in 0..moved.size { moved[around] <= 64 * i }
+
+    var rest = member.word.seen_at(pattern, place)
+    for done in 0..64 {
+      invariant every around in 0..moved.size { moved[around] <= 64 * i + done }
+
+      if rest == 0 { break }
+      moved[member.arounds[masks.first_set_bit(rest)]] += 1
+      rest = masks.clear_first_set_bit(rest)
+    }
   }
 
   var saved = 0.0
-  for at in 0..@sizes.size by 2 {
+  for at in 0..@sizes.size - 1 by 2 {
     (gaps, burns) = (@sizes[at], @sizes[at + 1])
     if 0 < moved[at] + moved[at + 1] < gaps + burns {
       stayed = cost_of(gaps - moved[at], burns - moved[at + 1])

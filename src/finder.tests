@@ -64,8 +64,8 @@ test "a place saves what splitting by it does" (
   sample = take_sample(pattern)
   var groups = Groups(pattern, sample)
   for place in [Place { right: 3, down: -1 }, Place { right: -9, down: 0 }] {
-    expected = groups.cost() - groups.saving(pattern, sample, place)
-    groups.split(pattern, sample, place)
+    expected = groups.cost() - groups.saving(pattern, place)
+    groups.split(pattern, place)
     expect (groups.cost() - expected).abs() < 1e-6
   }
 }

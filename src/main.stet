@@ -144,13 +144,33 @@ fn run_shrink(input: cli.File, options: ShrinkOptions) fails Failure {
       any read_mask(named, _) returned mask {
         identical(from, input)
           and identical(named, options.protect)
-          and (contents.size < packed.pack(original, options.plain).size
-            or contents == packed.pack(original, options.plain))
+          and (if packed.pack(original, options.plain) returns lossless {
+            contents.size < lossless.size or contents == lossless
+          })
           and rules.keeps_rules(original, packed.unpack(contents), mask, Limits {
             tile: options.tile,
             max_run: options.max_run,
             tolerance: options.tolerance,
           })
+      }
+    }
+  }
+
+  // It's no larger than the file that --plain gives, and it's that very file if it's plain.
+  claim before write(file, contents) {
+    identical(file, options.preview) or any read_pattern(_) returned original {
+      any read_mask(_, _) returned mask {
+        plain = shrink.plain_file(
+          original,
+          mask,
+          Limits { tile: options.tile, max_run: options.max_run, tolerance: options.tolerance },
+          options.passes,
+        )
+        if options.plain or not packed.uses_repeat(contents) {
+          contents == plain
+        } else {
+          contents.size <= plain.size
+        }
       }
     }
   }

@@ -41,6 +41,18 @@ pub fn pack(pattern: Pattern, is_plain: Bool = false) -> List<u8> {
 
   if is_plain { return pack_with(pattern, none) }
   repeat = finder.find_repeat(pattern) else return pack_with(pattern, none)
+  pack_smaller(pattern, repeat)
+}
+
+fn pack_smaller(pattern: Pattern, repeat: Repeat) -> List<u8> {
+  claim if pack_with(pattern, repeat).size < pack_with(pattern, none).size {
+    result == pack_with(pattern, repeat)
+  } else {
+    result == pack_with(pattern, none)
+  }
+
+  claim terminates
+
   (plain, repeating) =
     parallel.both_complete(() => pack_with(pattern, none), () => pack_with(pattern, repeat))
   if repeating.size < plain.size { repeating } else { plain }
@@ -49,6 +61,7 @@ pub fn pack(pattern: Pattern, is_plain: Bool = false) -> List<u8> {
 // With no repeat, this makes a plain file.
 pub fn pack_with(pattern: Pattern, repeat: Repeat?) -> List<u8> {
   claim unpack(result) == pattern
+  claim uses_repeat(result) == (repeat is not none)
   claim terminates
 
   var file = copy (if repeat is none { plain_magic } else { repeat_magic }).bytes

@@ -108,10 +108,9 @@ pub inline fn word_at(row: [u8], x: Int) -> u64 {
 }
 
 fn word_over_edge(row: [u8], index: Int) -> u64 {
-  var word = u64(0)
-  for at in max(index, 0)..min(index + 8, row.size) {
-    word |= u64(row[at]) << (56 - 8 * (at - index))
-  }
+  require index < 1 << 60
 
+  var word = u64(0)
+  for i in 0..8 { word = (word <<% 8) | byte_at(row, index + i) }
   word
 }

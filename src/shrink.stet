@@ -31,15 +31,17 @@ pub fn shrink(
   is_plain: Bool = false,
 ) -> Shrunk {
   require mask.is_same_size(original)
-  claim result.lossless_size == packed.pack(original, is_plain).size
-  claim result.file.size <= packed.pack(original, is_plain).size
+  claim if packed.pack(original, is_plain) returns lossless {
+    result.lossless_size == lossless.size and result.file.size <= lossless.size
+  }
+
   claim packed.unpack(result.file) == result.pattern
   claim rules.keeps_rules(original, result.pattern, mask, limits)
 
   // If nudging saves nothing, no dot moves.
   claim if result.file.size == result.lossless_size { result.pattern == original }
-  claim if result.file.size == result.lossless_size {
-    result.file == packed.pack(original, is_plain)
+  claim if packed.pack(original, is_plain) returns lossless {
+    if result.file.size == lossless.size { result.file == lossless }
   }
 
   // Shrinking never turns a pattern that the cloth can take into one that it can't.
@@ -83,6 +85,14 @@ fn propose(
   passes: Passes,
   repeat: Repeat?,
 ) -> Candidate {
+  claim result.lossless_size == packed.pack_with(original, repeat).size
+  claim packed.uses_repeat(result.file) == (repeat is not none)
+  claim if result.nudged is none {
+    result.file == packed.pack_with(original, repeat)
+  } else {
+    result.file.size < result.lossless_size
+  }
+
   pack_best(original, nudge.nudge(Job { original, mask, limits, repeat }, passes), repeat)
 }
 
@@ -107,6 +117,9 @@ fn Candidate.beats(self, other: Candidate) -> Bool {
 
 // Cloth can't be unburned, so the rules are checked on the very dots that the laser will get.
 fn checked_dots(chosen: Candidate, original: Pattern, mask: Pattern, limits: Limits) -> Pattern {
+  claim result == packed.unpack(chosen.file) and result == (chosen.nudged else original)
+  claim rules.keeps_rules(original, result, mask, limits)
+
   pattern = packed.unpack(chosen.file) catch problem {
     panic("the packed file is bad: {problem.name}")
   }
