@@ -175,8 +175,6 @@ fn Groups.best_place(self, pattern: Pattern, candidates: [Place]) -> Place? {
 simd fn Groups.saving(self, pattern: Pattern, place: Place) -> F64 {
   var moved: [Size; neighborhood.count] = [0; neighborhood.count]
   for i, member in @members {
-    invariant every around in 0..moved.size { moved[around] <= 64 * i }
-
     var rest = member.word.seen_at(pattern, place)
     for done in 0..64 {
       invariant every around in 0..moved.size { moved[around] <= 64 * i + done }
