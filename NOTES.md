@@ -26,14 +26,16 @@ Rules 1 to 4 hold for both kinds of file.
 - `pack` and `shrink` find a pattern's repeat by themselves, wherever the fade lies in a blank
   pattern. It may be slanted, needn't be a whole number of dots, and may reach 64 dots across and 64
   down. `shrink` also nudges dots toward it.
+- A pattern has one repeat, for all of it. One that seems to save less than 3% on a sample of the
+  dots isn't tried, so noise and error diffusion usually stay plain.
 - A file that uses a repeat starts with `DBP2`, and a plain one with `DBP1`. `unpack` reads both.
 - `--plain` writes exactly the file and preview that the program did before it knew of repeats, and
   is no slower. Any plain file is the very one that `--plain` writes.
 - Between files of equal size, one with no dot moved wins, and after that a plain one.
 - The preview and the report describe the file that's written. The report's last line says how much
   smaller that is than `shrink --plain`'s, or `none` if it's plain.
-- A Bayer, tiled or screened fade packs to at most a quarter of its plain size, and with grain,
-  shrinking a screened one saves at least 5% more.
+- The fades in test/fades.py (Bayer, a random tile, and screens at 15 and 45 degrees) pack to at most
+  a quarter of their plain size. With grain, shrinking the 15 degree one saves at least 5% more.
 - On 96 million dots, `shrink` takes at most three times as long as with `--plain`, and `unpack` at
   most twice as long as for a plain file.
 - Tiles start at the top left, and those at the right and bottom edges may be cut short.

@@ -22,7 +22,7 @@ data Candidate {
   lossless_size: Size,
 }
 
-// A burn in the mask protects that dot.
+// A burn in the mask protects that dot. With `is_plain`, no repeat is looked for.
 pub fn shrink(
   original: Pattern,
   mask: Pattern,
