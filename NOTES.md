@@ -1,7 +1,11 @@
 # Notes
 
 ## Open questions about the spec
-None.
+- May `unpack` replace a file under a name that it chose? After `shrink jeans.pbm`, the name for
+  `unpack jeans.dbp` is jeans.pbm, which is the original, and rule 7 protects that. An original can't
+  be told from an earlier unpacked file, so for now both are kept, and `-o` is needed to replace one.
+- Is artwork ever kept as jeans.png beside jeans.pbm? `shrink jeans.pbm` takes any file of that name
+  for an earlier preview, and replaces it.
 
 ## Rules that must always hold
 1. Each tile has exactly as many burned dots as it had in my original.
@@ -47,6 +51,17 @@ Rules 1 to 4 hold for both kinds of file.
 - If nudging doesn't save at least a byte, no dot moves.
 - Each output is replaced by itself, whole or not at all. The preview is written first, so a run
   that fails may leave a new preview beside an old packed file.
+- An output that I leave out is named after another file, in that one's folder, with a new ending:
+  the packed file after the pattern (`.dbp`), the preview after the packed file (`.png`), and
+  `unpack`'s result after the packed file (`.pbm`). It holds the same bytes as if I had named it.
+- The ending starts at the last full stop in the file's own name, unless that starts the name. A name
+  with no ending gets one. A link goes by its own name.
+- Nothing is named after a pipe, a device, a link to either, or anything under /dev, however that
+  folder is spelled. The command exits with 2, names the option that it needs, and writes nothing.
+- Nor is anything named after a folder, which is a bad input or output as usual.
+- A name that's made for me is refused, like one that I gave, if it's an input or the other output.
+- `pack` and `shrink` replace what's under the names that they make. `unpack` doesn't: if that file
+  already holds exactly the result, it succeeds, and otherwise it exits with 2 and asks for `--out`.
 - The report always goes to standard error, even if an output goes there too.
 - The two outputs can't be one file. That's refused before anything is written, unless only the disk
   makes two new names one, as by ignoring case. Then it's refused after the preview is written.
