@@ -2,6 +2,7 @@ stet 55 sha384:26ddffcae810c9e652173bd82c143449b901fbec22662ef3d37be99e9c436ea6b
 
 // All that this program may access. If its code needs more, stet check says what to add.
 limits src/main.stet
-  may read args
-  may edit $--out, $--preview
+  // An output that's named for the user lies beside another file, which may be in any folder. No
+  // narrower line can say that, so src/main.stet's claims say which files are written.
+  may edit anything
   only src/main may use files

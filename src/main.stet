@@ -2,7 +2,7 @@
 import cli
 import file_details
 import io
-import system
+import system { Setting }
 import ./nudge { Passes }
 import ./packed
 import ./pattern { Pattern, Side }
@@ -30,8 +30,8 @@ data ShrinkOptions {
 }
 
 data PackOptions {
-  out: cli.File,  // where to write the packed pattern
-  plain: Bool,    // use no repeat, for a laser that only loads plain files
+  out: cli.File?,  // where to write the packed pattern (by default, PATTERN with the ending .dbp)
+  plain: Bool,     // use no repeat, for a laser that only loads plain files
 }
 
 data Output {
@@ -52,8 +52,17 @@ claim never uses files except [files.read, write]
 claim never uses files except [run_shrink, run_pack, run_unpack]
 claim before io.read(_, _) { not write called }
 
-spec fn differs_from_inputs(output: cli.File) -> Bool {
-  every io.read(input, _) returned _ { io.is_same_file(output.path(), input) returned false }
+spec fn differs_from_inputs(output: Setting) -> Bool {
+  every io.read(input, _) returned _ { io.is_same_file(path_of(output), input) returned false }
+}
+
+// An output has the name that the user gave it, or else its source's with a new ending.
+spec fn is_named(output: Setting, given: cli.File?, source: Setting, ending: Literal) -> Bool {
+  if given is some(file) {
+    identical(output, file.setting())
+  } else {
+    identical(source.with_extension(ending), some(output))
+  }
 }
 
 fn main() -> u8 {
@@ -117,10 +126,12 @@ fn run_pack(input: cli.File, options: PackOptions) fails Failure {
   }
 
   claim before write(output, _) { differs_from_inputs(output) }
-  claim if succeeds { write(options.out, _) returned _ }
+  claim before write(output, _) { is_named(output, options.out, input.setting(), "dbp") }
+  claim if succeeds { write returned _ }
 
-  check_distinct(options.out, input)
-  write(options.out, packed.pack(read_pattern(input), options.plain))
+  out = name_after_input(options.out, input, "dbp")
+  check_distinct(out, input)
+  write(out, packed.pack(read_pattern(input), options.plain))
 }
 
 fn run_unpack(input: cli.File, out: cli.File) fails Failure {
@@ -131,16 +142,16 @@ fn run_unpack(input: cli.File, out: cli.File) fails Failure {
   }
 
   claim before write(output, _) { differs_from_inputs(output) }
-  claim if succeeds { write(out, _) returned _ }
+  claim if succeeds { write(out.setting(), _) returned _ }
 
-  check_distinct(out, input)
-  write(out, pbm.format(read_packed(input)))
+  check_distinct(out.setting(), input)
+  write(out.setting(), pbm.format(read_packed(input)))
 }
 
 fn run_shrink(input: cli.File, options: ShrinkOptions) fails Failure {
   // Apart from the preview, all that's written is a packed file that keeps the user's limits.
   claim before write(file, contents) {
-    identical(file, options.preview) or any read_pattern(from) returned original {
+    identical(file, options.preview.setting()) or any read_pattern(from) returned original {
       any read_mask(named, _) returned mask {
         identical(from, input)
           and identical(named, options.protect)
@@ -158,7 +169,7 @@ fn run_shrink(input: cli.File, options: ShrinkOptions) fails Failure {
 
   // It's no larger than the file that --plain gives, and it's that very file if it's plain.
   claim before write(file, contents) {
-    identical(file, options.preview) or any read_pattern(_) returned original {
+    identical(file, options.preview.setting()) or any read_pattern(_) returned original {
       any read_mask(_, _) returned mask {
         plain = shrink.plain_file(
           original,
@@ -176,14 +187,15 @@ fn run_shrink(input: cli.File, options: ShrinkOptions) fails Failure {
   }
 
   claim before write(output, _) { differs_from_inputs(output) }
-  claim if succeeds { write(options.out, _) returned _ }
+  claim if succeeds { write(options.out.setting(), _) returned _ }
 
-  check_outputs_differ(options.preview, options.out)
-  check_distinct(options.out, input)
-  check_distinct(options.preview, input)
+  (out, picture) = (options.out.setting(), options.preview.setting())
+  check_outputs_differ(picture, out)
+  check_distinct(out, input)
+  check_distinct(picture, input)
   if options.protect is some(file) {
-    check_distinct(options.out, file)
-    check_distinct(options.preview, file)
+    check_distinct(out, file)
+    check_distinct(picture, file)
   }
 
   original = read_pattern(input)
@@ -192,37 +204,75 @@ fn run_shrink(input: cli.File, options: ShrinkOptions) fails Failure {
   shrunk = shrink.shrink(original, mask, limits, options.passes, options.plain)
 
   // The packed file comes last, so that a run which fails to write leaves nothing new to burn.
-  write(options.preview, preview.draw(original, shrunk.pattern))
+  write(picture, preview.draw(original, shrunk.pattern))
 
   // Two new names may only now prove to be one file, as on a disk that ignores case.
-  check_outputs_differ(options.out, options.preview)
-  write(options.out, shrunk.file)
+  check_outputs_differ(out, picture)
+  write(out, shrunk.file)
 
   // Either file may be standard output, so the report stays out of it.
   io.print_error(report.describe(original, mask, shrunk))
 }
 
+fn name_after_input(given: cli.File?, input: cli.File, ending: Literal) -> Setting fails Failure {
+  name_output("--out", given, input.setting(), ending) catch io.Error(e) {
+    fail :bad_input(e.unquoted())
+  }
+}
+
+// Returns the name that the user gave with `option`, or else makes one from `source`. An io.Error
+// is about `source`, which may be an input or an output.
+fn name_output(option: Str, given: cli.File?, source: Setting, ending: Literal) -> Setting
+    fails Failure | io.Error {
+  claim if succeeds { is_named(result, given, source, ending) }
+  claim if given is not none { succeeds }
+
+  if given is some(file) { return file.setting() }
+  kind = io.stat(path_of(source))?.kind else :file
+  if kind is :folder or source.ends_with("/") { fail io.error(path_of(source), :is_folder) }
+  if kind is not :file or is_under_dev(source) {
+    fail Failure.bad_usage("{option} is needed, since {source} has no name to follow")
+  }
+
+  source.with_extension(ending) else fail io.error(path_of(source), :invalid)
+}
+
+// This goes by the file's folder, so that a link counts where it is, and not where it leads.
+fn is_under_dev(file: Setting) -> Bool {
+  folder = path_of(file.parent_folder())
+
+  // On Linux, /dev/fd is itself a link, which leads out of /dev.
+  io.is_within(folder, "/dev") or io.is_within(folder, "/dev/fd")
+}
+
+fn path_of(file: Setting) -> Path { "{file}" }
+
 // Refuses an output that would overwrite an input. A missing input is left for `read` to report.
-fn check_distinct(output: cli.File, input: cli.File) fails Failure {
-  claim if succeeds { io.is_same_file(output.path(), input.path()) returned false }
+fn check_distinct(output: Setting, input: cli.File) fails Failure {
+  claim if succeeds {
+    io.is_same_file(path_of(output), input.path()) returned false
+  }
 
   // The input is looked up first, so that any failure after that is the output's.
   _ = io.stat(input.path()) catch e { fail :bad_input(e.unquoted()) }
-  is_same = io.is_same_file(output.path(), input.path()) catch e {
+  is_same = io.is_same_file(path_of(output), input.path()) catch e {
     fail :write_failed(e.unquoted())
   }
 
-  if is_same { fail would_overwrite(output, input) }
+  if is_same { fail would_overwrite(output, input.setting()) }
 }
 
 // Refuses two outputs that are one file.
-fn check_outputs_differ(first: cli.File, second: cli.File) fails Failure {
-  is_same = is_same_place(first.path(), second.path()) catch e { fail :write_failed(e.unquoted()) }
+fn check_outputs_differ(first: Setting, second: Setting) fails Failure {
+  is_same = is_same_place(path_of(first), path_of(second)) catch e {
+    fail :write_failed(e.unquoted())
+  }
+
   if is_same { fail would_overwrite(first, second) }
 }
 
-fn would_overwrite(output: cli.File, other: cli.File) -> Failure {
-  :bad_usage("writing {output.text()} would overwrite {other.text()}")
+fn would_overwrite(output: Setting, other: Setting) -> Failure {
+  :bad_usage("writing {output} would overwrite {other}")
 }
 
 fn is_same_place(first: Path, second: Path) -> Bool {
@@ -274,10 +324,10 @@ fn read(file: cli.File) -> List<u8> fails Failure {
 }
 
 // A file is replaced whole or not at all.
-fn write(file: cli.File, contents: [u8]) fails Failure {
+fn write(file: Setting, contents: [u8]) fails Failure {
   claim never uses files except [io.save_or_print]
-  claim before io.save_or_print(path, _) { path == file.path() }
+  claim before io.save_or_print(path, _) { path == path_of(file) }
   claim if succeeds { io.save_or_print returned _ }
 
-  io.save_or_print(file.path(), add => add(contents)) catch e { fail :write_failed(e.unquoted()) }
+  io.save_or_print(path_of(file), add => add(contents)) catch e { fail :write_failed(e.unquoted()) }
 }

@@ -117,6 +117,7 @@ test "any bad path exits with 1 as an input, and with 3 as an output" with scena
   bad = each("missing/x", "missing/deeper/x", "in.pbm/x", "in.pbm/", ".", "x".repeat(300))
   (exit_code, command) = each(
     (1, "pack {bad} -o out"),
+    (1, "pack {bad}"),
     (3, "pack in.pbm -o {bad}"),
     (1, "unpack {bad} -o out"),
     (3, "unpack in.dbp -o {bad}"),
@@ -273,5 +274,49 @@ test "shrink needs the fabric limit, and numbers that make sense" with scenarios
     )
     expect run_command("shrink in.pbm -o out --preview p {options}").exit_code == 2
     expect read_file_bytes("out") is none
+  })
+}
+
+test "pack names its file after the pattern, and replaces an earlier one" with scenarios {
+  with_tool(() => {
+    write_file("jeans.pbm", "P1\n8 2\n01000001\n01000010\n")
+    if each(false, true) { write_file("jeans.dbp", "an earlier output") }
+    expect run_command("pack jeans.pbm") == CommandResult {}
+    expect run_command("unpack jeans.dbp -o /dev/stdout") == CommandResult { stdout: "P4\n8 2\nAB" }
+  })
+}
+
+test "the ending starts at the last full stop in a file's own name, unless that's its start"
+    with scenarios {
+  (pattern, expected) = each(
+    ("left.v3.pbm", "left.v3.dbp"),
+    ("left", "left.dbp"),
+    ("left.", "left.dbp"),
+    (".left", ".left.dbp"),
+    (".left.pbm", ".left.dbp"),
+    ("..pbm", "..dbp"),
+    ("week.2/left", "week.2/left.dbp"),
+    ("week.2/.left", "week.2/.left.dbp"),
+    ("dev/left.PBM", "dev/left.dbp"),
+  )
+  with_tool(() => {
+    write_file(pattern, small_pattern)
+    expect run_command("pack {pattern}") == CommandResult {}
+    expect written(expected) == packed.pack(pbm.parse(small_pattern))
+  })
+}
+
+test "nothing is named after standard input" with scenarios {
+  with_tool(() => {
+    expect run_command("pack /dev/stdin", input: small_pattern)
+      == refused(2, "--out is needed, since /dev/stdin has no name to follow")
+  })
+}
+
+test "a name that's made for me can't be an input's" with scenarios {
+  with_tool(() => {
+    write_file("odd.dbp", small_pattern)
+    expect run_command("pack odd.dbp") == refused(2, "writing odd.dbp would overwrite odd.dbp")
+    expect read_file("odd.dbp") == small_pattern
   })
 }
