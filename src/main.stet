@@ -19,8 +19,8 @@ type Command =
   | unpack(packed: cli.File, Output)          // turn a packed pattern back into a PBM file
 
 data ShrinkOptions {
-  out: cli.File,           // where to write the packed pattern
-  preview: cli.File,       // where to write a PNG picture of it, beside the original
+  out: cli.File?,          // where to write the packed pattern (default: PATTERN, ending .dbp)
+  preview: cli.File?,      // where to write a before-and-after PNG (default: --out, ending .png)
   max_run: Side,           // the most burns in a row or a column that the fabric can take
   protect: cli.File?,      // a PBM file of the same size, black where nothing may change
   tile: Side = 8,          // the side of the tiles that keep their number of burns
@@ -30,7 +30,7 @@ data ShrinkOptions {
 }
 
 data PackOptions {
-  out: cli.File?,  // where to write the packed pattern (by default, PATTERN with the ending .dbp)
+  out: cli.File?,  // where to write the packed pattern (default: PATTERN, ending .dbp)
   plain: Bool,     // use no repeat, for a laser that only loads plain files
 }
 
@@ -63,6 +63,10 @@ spec fn is_named(output: Setting, given: cli.File?, source: Setting, ending: Lit
   } else {
     identical(source.with_extension(ending), some(output))
   }
+}
+
+spec fn is_preview(file: Setting, options: ShrinkOptions) -> Bool {
+  any name_after_input returned out { is_named(file, options.preview, out, "png") }
 }
 
 fn main() -> u8 {
@@ -151,7 +155,7 @@ fn run_unpack(input: cli.File, out: cli.File) fails Failure {
 fn run_shrink(input: cli.File, options: ShrinkOptions) fails Failure {
   // Apart from the preview, all that's written is a packed file that keeps the user's limits.
   claim before write(file, contents) {
-    identical(file, options.preview.setting()) or any read_pattern(from) returned original {
+    is_preview(file, options) or any read_pattern(from) returned original {
       any read_mask(named, _) returned mask {
         identical(from, input)
           and identical(named, options.protect)
@@ -169,7 +173,7 @@ fn run_shrink(input: cli.File, options: ShrinkOptions) fails Failure {
 
   // It's no larger than the file that --plain gives, and it's that very file if it's plain.
   claim before write(file, contents) {
-    identical(file, options.preview.setting()) or any read_pattern(_) returned original {
+    is_preview(file, options) or any read_pattern(_) returned original {
       any read_mask(_, _) returned mask {
         plain = shrink.plain_file(
           original,
@@ -187,9 +191,19 @@ fn run_shrink(input: cli.File, options: ShrinkOptions) fails Failure {
   }
 
   claim before write(output, _) { differs_from_inputs(output) }
-  claim if succeeds { write(options.out.setting(), _) returned _ }
+  claim before write(output, _) {
+    is_preview(output, options) or is_named(output, options.out, input.setting(), "dbp")
+  }
 
-  (out, picture) = (options.out.setting(), options.preview.setting())
+  claim if succeeds {
+    any write(output, _) returned _ { is_named(output, options.out, input.setting(), "dbp") }
+  }
+
+  out = name_after_input(options.out, input, "dbp")
+  picture = name_output("--preview", options.preview, out, "png") catch io.Error(e) {
+    fail :write_failed(e.unquoted())
+  }
+
   check_outputs_differ(picture, out)
   check_distinct(out, input)
   check_distinct(picture, input)
@@ -215,7 +229,15 @@ fn run_shrink(input: cli.File, options: ShrinkOptions) fails Failure {
 }
 
 fn name_after_input(given: cli.File?, input: cli.File, ending: Literal) -> Setting fails Failure {
-  name_output("--out", given, input.setting(), ending) catch io.Error(e) {
+  claim if succeeds { is_named(result, given, input.setting(), ending) }
+
+  {
+    out = name_output("--out", given, input.setting(), ending)
+
+    // A bad path would be bad for the output too, which mustn't get the blame.
+    if given is none and io.stat(input.path()) is none { fail io.error(input.path(), :missing) }
+    out
+  } catch io.Error(e) {
     fail :bad_input(e.unquoted())
   }
 }

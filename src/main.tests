@@ -122,6 +122,7 @@ test "any bad path exits with 1 as an input, and with 3 as an output" with scena
     (1, "unpack {bad} -o out"),
     (3, "unpack in.dbp -o {bad}"),
     (1, "shrink {bad} --max-run 4 -o out --preview p"),
+    (1, "shrink {bad} --max-run 4"),
     (1, "shrink in.pbm --max-run 4 --protect {bad} -o out --preview p"),
     (3, "shrink in.pbm --max-run 4 -o {bad} --preview p"),
     (3, "shrink in.pbm --max-run 4 -o out --preview {bad}"),
@@ -306,17 +307,76 @@ test "the ending starts at the last full stop in a file's own name, unless that'
   })
 }
 
-test "nothing is named after standard input" with scenarios {
+test "nothing is named after standard input or output" with scenarios {
   with_tool(() => {
-    expect run_command("pack /dev/stdin", input: small_pattern)
+    command = each("pack", "shrink --max-run 4", "shrink --max-run 4 --preview p")
+    expect run_command("{command} /dev/stdin", input: small_pattern)
       == refused(2, "--out is needed, since /dev/stdin has no name to follow")
+    expect run_command("shrink in.pbm --max-run 4 -o /dev/stdout")
+      == refused(2, "--preview is needed, since /dev/stdout has no name to follow")
+    expect read_file_bytes("p") is none and read_file_bytes("in.png") is none
   })
 }
 
-test "a name that's made for me can't be an input's" with scenarios {
+test "a name that's made for me can't be an input's, or the other output's" with scenarios {
+  (file, command) = each(
+    ("odd.dbp", "pack odd.dbp"),
+    ("odd.dbp", "shrink odd.dbp --max-run 4"),
+    ("odd.png", "shrink odd.png --max-run 4"),
+    ("in.dbp", "shrink in.pbm --max-run 4 --protect in.dbp"),
+    ("in.png", "shrink in.pbm --max-run 4 --protect in.png"),
+    ("in.dbp", "shrink in.pbm --max-run 4 --preview in.dbp"),
+    ("out.png", "shrink in.pbm --max-run 4 -o out.png"),
+  )
   with_tool(() => {
-    write_file("odd.dbp", small_pattern)
-    expect run_command("pack odd.dbp") == refused(2, "writing odd.dbp would overwrite odd.dbp")
-    expect read_file("odd.dbp") == small_pattern
+    write_file(file, small_pattern)
+    expect run_command(command) == refused(2, "writing {file} would overwrite {file}")
+    expect read_file(file) == small_pattern
+  })
+}
+
+test "shrink names both files in the pattern's folder" with scenarios {
+  with_tool(() => {
+    write_file("week.2/left.v3.pbm", "P1\n8 3\n01000011\n01000100\n01000101\n")
+    ran = run_command("shrink week.2/left.v3.pbm --max-run 6 --tile 1")
+    expect ran.exit_code == 0 and ran.stdout == "" and ran.stderr.contains("8 x 3 dots, 8 burned")
+    expect run_command("unpack week.2/left.v3.dbp -o /dev/stdout").stdout == "P4\n8 3\nCDE"
+    expect run_command("unpack week.2/left.v3.png -o /dev/stdout")
+      == refused(1, "week.2/left.v3.png: it isn't a packed pattern")
+  })
+}
+
+test "shrink's files and report are the same whoever names them, and replace earlier ones"
+    with scenarios {
+  (options, out, picture) = each(
+    ("", "noise.dbp", "noise.png"),
+    ("-o week.2/sent", "week.2/sent", "week.2/sent.png"),
+    ("--preview view.png", "noise.dbp", "view.png"),
+  )
+  with_tool(() => {
+    write_file("noise.pbm", pbm.format(noise(24, 24, 80, 1)))
+    write_file(out, "an earlier output")
+    write_file(picture, "an earlier preview")
+    named = run_command("shrink noise.pbm --max-run 4 -o out --preview p")
+    expect named.exit_code == 0 and run_command("shrink noise.pbm --max-run 4 {options}") == named
+    expect written(out) == written("out") and written(picture) == written("p")
+  })
+}
+
+test "a bad path for the packed file exits with 3, and leaves no preview" with scenarios {
+  long = "x".repeat(300)
+  (bad, message) = each(
+    ("missing/x", "missing/x.png: no such file or folder"),
+    ("missing/deeper/x", "missing/deeper/x.png: no such file or folder"),
+    ("in.pbm/x", "in.pbm/x.png: it isn't a folder"),
+    ("in.pbm/", "in.pbm/: it's a folder"),
+    (".", ".: it's a folder"),
+    ("week", "week: it's a folder"),
+    (long, "{long}: the path or the operation is invalid"),
+  )
+  with_tool(() => {
+    write_file("week/notes", "")
+    expect run_command("shrink in.pbm --max-run 4 -o {bad}") == refused(3, message)
+    expect read_file_bytes("in.png") is none and read_file_bytes("week.png") is none
   })
 }
