@@ -35,7 +35,7 @@ data PackOptions {
 }
 
 data Output {
-  out: cli.File,  // where to write the result
+  out: cli.File?,  // where to write the result (default: PACKED, ending .pbm, unless that's taken)
 }
 
 Command is cli.Cli
@@ -138,18 +138,39 @@ fn run_pack(input: cli.File, options: PackOptions) fails Failure {
   write(out, packed.pack(read_pattern(input), options.plain))
 }
 
-fn run_unpack(input: cli.File, out: cli.File) fails Failure {
+fn run_unpack(input: cli.File, given: cli.File?) fails Failure {
   claim before write(_, contents) {
     any read_packed(from) returned unpacked {
       identical(from, input) and pbm.parse(contents) == unpacked
     }
   }
 
-  claim before write(output, _) { differs_from_inputs(output) }
-  claim if succeeds { write(out.setting(), _) returned _ }
+  claim before check_holds(output, contents) {
+    is_named(output, given, input.setting(), "pbm") and any read_packed(from) returned unpacked {
+      identical(from, input) and pbm.parse(contents) == unpacked
+    }
+  }
 
-  check_distinct(out.setting(), input)
-  write(out.setting(), pbm.format(read_packed(input)))
+  claim before write(output, _) { differs_from_inputs(output) }
+  claim before write(output, _) { is_named(output, given, input.setting(), "pbm") }
+
+  // Only a name that the user gave is written without finding that no file has it.
+  claim before write(output, _) {
+    given is not none or any io.stat(path) returned found {
+      path == path_of(output) and not (found is some(stat) and stat.kind is :file)
+    }
+  }
+
+  claim if succeeds {
+    write returned _ or (given is none and check_holds returned _)
+  }
+
+  out = name_after_input(given, input, "pbm")
+  check_distinct(out, input)
+  contents = pbm.format(read_packed(input))
+
+  // jeans.dbp leads back to jeans.pbm, which may be the original that it was shrunk from.
+  if given is none and is_file(out) { check_holds(out, contents) } else { write(out, contents) }
 }
 
 fn run_shrink(input: cli.File, options: ShrinkOptions) fails Failure {
@@ -282,6 +303,24 @@ fn check_distinct(output: Setting, input: cli.File) fails Failure {
   }
 
   if is_same { fail would_overwrite(output, input.setting()) }
+}
+
+fn is_file(output: Setting) -> Bool fails Failure {
+  found = io.stat(path_of(output)) catch e { fail :write_failed(e.unquoted()) }
+  found is some(stat) and stat.kind is :file
+}
+
+// Refuses a file that mustn't be replaced, unless it already holds what would be written.
+fn check_holds(file: Setting, contents: [u8]) fails Failure {
+  claim if succeeds {
+    any io.read(path, _) returned bytes { path == path_of(file) and bytes == contents }
+  }
+
+  // A file that's longer, or that can't be read, is refused too.
+  is_same = (io.read(path_of(file), max_bytes: contents.size) == contents) catch _ { false }
+  if not is_same {
+    fail :bad_usage("--out is needed, since {file} exists and may be an original")
+  }
 }
 
 // Refuses two outputs that are one file.

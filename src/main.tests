@@ -120,6 +120,7 @@ test "any bad path exits with 1 as an input, and with 3 as an output" with scena
     (1, "pack {bad}"),
     (3, "pack in.pbm -o {bad}"),
     (1, "unpack {bad} -o out"),
+    (1, "unpack {bad}"),
     (3, "unpack in.dbp -o {bad}"),
     (1, "shrink {bad} --max-run 4 -o out --preview p"),
     (1, "shrink {bad} --max-run 4"),
@@ -309,7 +310,7 @@ test "the ending starts at the last full stop in a file's own name, unless that'
 
 test "nothing is named after standard input or output" with scenarios {
   with_tool(() => {
-    command = each("pack", "shrink --max-run 4", "shrink --max-run 4 --preview p")
+    command = each("pack", "unpack", "shrink --max-run 4", "shrink --max-run 4 --preview p")
     expect run_command("{command} /dev/stdin", input: small_pattern)
       == refused(2, "--out is needed, since /dev/stdin has no name to follow")
     expect run_command("shrink in.pbm --max-run 4 -o /dev/stdout")
@@ -321,6 +322,7 @@ test "nothing is named after standard input or output" with scenarios {
 test "a name that's made for me can't be an input's, or the other output's" with scenarios {
   (file, command) = each(
     ("odd.dbp", "pack odd.dbp"),
+    ("odd.pbm", "unpack odd.pbm"),
     ("odd.dbp", "shrink odd.dbp --max-run 4"),
     ("odd.png", "shrink odd.png --max-run 4"),
     ("in.dbp", "shrink in.pbm --max-run 4 --protect in.dbp"),
@@ -378,5 +380,44 @@ test "a bad path for the packed file exits with 3, and leaves no preview" with s
     write_file("week/notes", "")
     expect run_command("shrink in.pbm --max-run 4 -o {bad}") == refused(3, message)
     expect read_file_bytes("in.png") is none and read_file_bytes("week.png") is none
+  })
+}
+
+test "unpack names its result after the packed file" with scenarios {
+  with_tool(() => {
+    write_file("week.2/knee.pbm", "P1\n8 2\n01000001\n01000010\n")
+    expect run_command("pack week.2/knee.pbm -o week.2/sent") == CommandResult {}
+    expect run_command("unpack week.2/sent") == CommandResult {}
+    expect read_file("week.2/sent.pbm") == "P4\n8 2\nAB"
+
+    ran = run_command("shrink week.2/sent.pbm --max-run 6 -o out.dbp")
+    expect ran.exit_code == 0 and ran.stdout == "" and ran.stderr.contains("8 x 2 dots, 4 burned")
+    expect written("out.dbp").starts_with("DBP1") and written("out.png")[1..4] == "PNG".bytes
+  })
+}
+
+test "unpacking a shrunk pattern doesn't replace its original, unless I name that" with scenarios {
+  original = pbm.format(noise(24, 24, 80, 1))
+  with_tool(() => {
+    write_file("jeans.pbm", original)
+    expect run_command("shrink jeans.pbm --max-run 6").exit_code == 0
+    expect run_command("unpack jeans.dbp")
+      == refused(2, "--out is needed, since jeans.pbm exists and may be an original")
+    expect written("jeans.pbm") == original
+
+    expect run_command("unpack jeans.dbp -o jeans.pbm") == CommandResult {}
+    expect written("jeans.pbm") != original
+  })
+}
+
+test "unpack accepts a file under the name that it made only if that's exactly the result"
+    with scenarios {
+  result = "P4\n8 2\nAB"
+  existing = each(result, "", "P4\n8 2\nA", "P4\n8 2\nAC", "{result}\n", small_pattern)
+  with_tool(() => {
+    expect run_command("pack in.pbm -o sent.dbp") == CommandResult {}
+    write_file("sent.pbm", existing)
+    expect run_command("unpack sent.dbp").exit_code == if existing == result { 0 } else { 2 }
+    expect read_file("sent.pbm") == existing
   })
 }
