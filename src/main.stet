@@ -65,8 +65,11 @@ spec fn is_named(output: Setting, given: cli.File?, source: Setting, ending: Lit
   }
 }
 
-spec fn is_preview(file: Setting, options: ShrinkOptions) -> Bool {
-  any name_after_input returned out { is_named(file, options.preview, out, "png") }
+spec fn is_preview(file: Setting, input: cli.File, options: ShrinkOptions) -> Bool {
+  any name_after_input returned out {
+    is_named(out, options.out, input.setting(), "dbp")
+      and is_named(file, options.preview, out, "png")
+  }
 }
 
 fn main() -> u8 {
@@ -176,7 +179,7 @@ fn run_unpack(input: cli.File, given: cli.File?) fails Failure {
 fn run_shrink(input: cli.File, options: ShrinkOptions) fails Failure {
   // Apart from the preview, all that's written is a packed file that keeps the user's limits.
   claim before write(file, contents) {
-    is_preview(file, options) or any read_pattern(from) returned original {
+    is_preview(file, input, options) or any read_pattern(from) returned original {
       any read_mask(named, _) returned mask {
         identical(from, input)
           and identical(named, options.protect)
@@ -194,7 +197,7 @@ fn run_shrink(input: cli.File, options: ShrinkOptions) fails Failure {
 
   // It's no larger than the file that --plain gives, and it's that very file if it's plain.
   claim before write(file, contents) {
-    is_preview(file, options) or any read_pattern(_) returned original {
+    is_preview(file, input, options) or any read_pattern(_) returned original {
       any read_mask(_, _) returned mask {
         plain = shrink.plain_file(
           original,
@@ -213,7 +216,7 @@ fn run_shrink(input: cli.File, options: ShrinkOptions) fails Failure {
 
   claim before write(output, _) { differs_from_inputs(output) }
   claim before write(output, _) {
-    is_preview(output, options) or is_named(output, options.out, input.setting(), "dbp")
+    is_preview(output, input, options) or is_named(output, options.out, input.setting(), "dbp")
   }
 
   claim if succeeds {
