@@ -421,3 +421,41 @@ test "unpack accepts a file under the name that it made only if that's exactly t
     expect read_file("sent.pbm") == existing
   })
 }
+
+test "shrink doesn't put its preview over my artwork" with scenarios {
+  with_tool(() => {
+    write_file("jeans.pbm", "P1\n8 2\n01000001\n01000010\n")
+    write_file("jeans.png", "P1\n8 2\n01000011\n01000101\n")
+    expect run_command("shrink jeans.pbm --max-run 6")
+      == refused(2, "--preview is needed, since jeans.png exists and isn't a preview")
+    expect read_file_bytes("jeans.dbp") is none
+
+    // Both patterns are still there, and the second run replaces the first one's outputs.
+    for (pattern, burns) in [("jeans.png", 6), ("jeans.pbm", 4)] {
+      ran = run_command("shrink {pattern} --max-run 6 -o kept.dbp")
+      expect ran.exit_code == 0 and ran.stdout == ""
+      expect ran.stderr.contains("8 x 2 dots, {burns} burned")
+    }
+  })
+}
+
+test "pack doesn't put its file over my notes" with scenarios {
+  with_tool(() => {
+    write_file("knee.pbm", "P1\n8 2\n01000001\n01000010\n")
+    write_file("knee.dbp", "Notes on the knee's wash\n")
+    expect run_command("pack knee.pbm")
+      == refused(2, "--out is needed, since knee.dbp exists and isn't a packed pattern")
+    expect read_file("knee.dbp") == "Notes on the knee's wash\n"
+  })
+}
+
+test "a made name may replace a damaged packed file, and an empty file" with scenarios {
+  with_tool(() => {
+    write_file("hem.pbm", "P1\n8 2\n01000001\n01000010\n")
+    write_file("hem.dbp", "DBP2 cut short")
+    write_file("hem.png", "")
+    ran = run_command("shrink hem.pbm --max-run 6")
+    expect ran.exit_code == 0 and ran.stdout == "" and ran.stderr.contains("8 x 2 dots, 4 burned")
+    expect written("hem.dbp").starts_with("DBP1") and written("hem.png")[1..4] == "PNG".bytes
+  })
+}

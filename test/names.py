@@ -69,3 +69,8 @@ for name in ["/dev/stdin", "/dev/fd/0", "//dev/./stdin", os.path.relpath("/dev/s
 # unpack doesn't replace an original through a link, either.
 os.symlink("in.pbm", "named.pbm")
 expect_needed("--out", "unpack named.dbp")
+
+# Nor does pack replace another pattern through one.
+Path("other.pbm").write_text(PATTERN)
+os.symlink("other.pbm", "in.dbp")
+expect_needed("--out", "pack in.pbm")
