@@ -1,6 +1,8 @@
 // These tests run the real main on a simulated machine.
+import crc
 import server/scenarios {
-  CommandResult, check_all_or_nothing, read_file, read_file_bytes, run_command, write_file,
+  CommandResult, check_all_or_nothing, main_host, read_file, read_file_bytes, run_command,
+  write_file,
 }
 import ./samples { bayer, noise, pattern_by }
 
@@ -458,4 +460,99 @@ test "a made name may replace a damaged packed file, and an empty file" with sce
     expect ran.exit_code == 0 and ran.stdout == "" and ran.stderr.contains("8 x 2 dots, 4 burned")
     expect written("hem.dbp").starts_with("DBP1") and written("hem.png")[1..4] == "PNG".bytes
   })
+}
+
+// A file that's already there. Many are real outputs, or just miss being one.
+data Occupant { basis: Basis, change: Change, is_linked: Bool, is_readable: Bool }
+type Basis = anything(List<u8>) | plain_file | repeat_file | preview_of(samples.SmallSide)
+type Change = unchanged | cut(Offset) | flipped(Offset)
+type Offset = Int where 0 <= it < 900
+
+fn Occupant.contents(self) -> List<u8> {
+  var bytes = match @basis {
+    :anything(drawn) => drawn
+    :plain_file => packed.pack_with(noise(9, 9, 80, 1), none)
+    :repeat_file => packed.pack_with(noise(9, 9, 80, 1), samples.any_repeat(1))
+    :preview_of(height) => preview.draw(noise(9, height, 80, 1), noise(9, height, 80, 2))
+  }
+
+  match @change {
+    :cut(size) => bytes.truncate(size)
+    :flipped(at) if not bytes.is_empty() => bytes[at % bytes.size] ^= 1
+    else => {}
+  }
+
+  bytes
+}
+
+fn Occupant.put_under(self, name: Path) {
+  file: Path = if @is_linked { "{name}.real" } else { name }
+  io.save(file, @contents())
+  if @is_linked { file_details.make_symlink(file, name) }
+  if not @is_readable { file_details.chmod(file, 0o200) }
+}
+
+// The ticket's rule, worded without the program's help.
+fn Occupant.may_go(self, ending: Str) -> Bool {
+  bytes = @contents()
+  is_packed = bytes.starts_with("DBP1") or bytes.starts_with("DBP2")
+  @is_readable and (bytes.is_empty() or if ending == "dbp" { is_packed } else { is_ours(bytes) })
+}
+
+// Only the height, at 20, and the header's checksum, at 29, vary before the palette's end, at 813.
+fn is_ours(file: [u8]) -> Bool {
+  ours = preview.draw(Pattern.blank(1, 1), Pattern.blank(1, 1))
+  file.size >= 813
+    and file.be32(16) == 1060
+    and file.be32(29) == crc.crc32(0, file[12..29])
+    and (file[..16], file[24..29], file[33..813]) == (ours[..16], ours[24..29], ours[33..813])
+}
+
+fn all_files() -> Map<Text, List<u8>> { main_host().edit_disk(disk => copy disk.files) }
+
+table Naming   | command: Str                                 | out: Bool       | picture: Bool {
+  pack_made    | "pack in.pbm"                                | true            | false
+  pack_given   | "pack in.pbm -o in.dbp"                      | false           | false
+  both_made    | "shrink in.pbm --max-run 4"                  | true            | true
+  out_made     | "shrink in.pbm --max-run 4 --preview in.png" | true            | false
+  preview_made | "shrink in.pbm --max-run 4 -o in.dbp"        | false           | true
+  both_given   | "shrink in.pbm --max-run 4 -o in.dbp --preview in.png" | false | false
+}
+
+fn expect_replaced_by_the_rule(naming: Naming, out: Occupant?, picture: Occupant?) {
+  with_tool(() => {
+    if out is some(file) { file.put_under("in.dbp") }
+    if picture is some(file) { file.put_under("in.png") }
+    before = all_files()
+    ran = run_command(naming.command)
+    if naming.out and out is some(file) and not file.may_go("dbp") {
+      expect ran.exit_code == 2 and ran.stderr.contains("--out is needed, since in.dbp ")
+      expect all_files() == before
+    } else if naming.picture and picture is some(file) and not file.may_go("png") {
+      expect ran.exit_code == 2 and ran.stderr.contains("--preview is needed, since in.png ")
+      expect all_files() == before
+    } else {
+      expect ran.exit_code == 0
+    }
+  })
+}
+
+test "under a made name, just an empty file or an earlier output of that kind is replaced" (
+  naming: Naming,
+  out: Occupant?,
+  picture: Occupant?,
+) with scenarios {
+  expect_replaced_by_the_rule(naming, out, picture)
+}
+
+test "a file has to start as an output does, to the last byte" with scenarios {
+  change: Change = each(
+    :unchanged,
+    :cut(each(0, 3, 4, 812, 813)),
+    :flipped(each(0, 3, 4, 19, 23, 25, 41, 808, 812, 813)),
+  )
+  basis: Basis = each(:repeat_file, :preview_of(5))
+  file = Occupant { basis, change, is_linked: false, is_readable: true }
+  (out, picture) = each<(Occupant?, Occupant?)>((file, none), (none, file))
+  expect_replaced_by_the_rule(:both_made, out, picture)
 }
