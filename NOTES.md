@@ -1,11 +1,7 @@
 # Notes
 
 ## Open questions about the spec
-- May `unpack` replace a file under a name that it chose? After `shrink jeans.pbm`, the name for
-  `unpack jeans.dbp` is jeans.pbm, which is the original, and rule 7 protects that. An original can't
-  be told from an earlier unpacked file, so for now both are kept, and `-o` is needed to replace one.
-- Is artwork ever kept as jeans.png beside jeans.pbm? `shrink jeans.pbm` takes any file of that name
-  for an earlier preview, and replaces it.
+None.
 
 ## Rules that must always hold
 1. Each tile has exactly as many burned dots as it had in my original.
@@ -18,6 +14,8 @@
    My old files still unpack.
 7. My input files are never overwritten.
 8. The same input and options give the same file, on any number of cores.
+9. Under a name that was made for me, I never lose a file that's neither empty nor an earlier output
+   of that kind.
 
 Rules 1 to 4 hold for both kinds of file.
 
@@ -60,8 +58,12 @@ Rules 1 to 4 hold for both kinds of file.
   folder is spelled. The command exits with 2, names the option that it needs, and writes nothing.
 - Nor is anything named after a folder, which is a bad input or output as usual.
 - A name that's made for me is refused, like one that I gave, if it's an input or the other output.
-- `pack` and `shrink` replace what's under the names that they make. `unpack` doesn't: if that file
-  already holds exactly the result, it succeeds, and otherwise it exits with 2 and asks for `--out`.
+- Under a name that they make, `pack` and `shrink` refuse a file that they can't read, even an empty
+  one. A folder there is a bad output, and a bad input is reported before either.
+- A preview has to start exactly as ours do, up to the end of its palette, apart from its height. So
+  one that's damaged there, or that an editor has saved in another layout, is kept.
+- `unpack` replaces nothing under a name that it makes. If that file already holds exactly the result,
+  it succeeds, and otherwise it exits with 2 and asks for `--out`.
 - The report always goes to standard error, even if an output goes there too.
 - The two outputs can't be one file. That's refused before anything is written, unless only the disk
   makes two new names one, as by ignoring case. Then it's refused after the preview is written.

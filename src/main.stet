@@ -46,6 +46,22 @@ Output is cli.Cli { out as "-o --out" }
 // Each case holds the message for the user.
 type Failure = bad_input(Text) | bad_usage(Text) | write_failed(Text)
 
+// The outputs that may replace an earlier one of their kind, under a name that was made for them.
+table Kind     | option: Str | noun: Str {
+  packed_file  | "--out"     | "a packed pattern"
+  preview_file | "--preview" | "a preview"
+}
+
+// This many bytes are enough to tell either kind. A preview's palette ends at 813.
+const start_size = 1024
+
+fn Kind.may_replace(self, start: [u8]) -> Bool {
+  start.is_empty() or match self {
+    :packed_file => packed.starts_as_packed(start)
+    :preview_file => preview.starts_as_preview(start)
+  }
+}
+
 // Inputs are never overwritten. Files change only through `write`, and after the last read. Only
 // the commands listed here touch files, and each claims `differs_from_inputs` of what it writes.
 claim never uses files except [files.read, write]
@@ -138,7 +154,9 @@ fn run_pack(input: cli.File, options: PackOptions) fails Failure {
 
   out = name_after_input(options.out, input, "dbp")
   check_distinct(out, input)
-  write(out, packed.pack(read_pattern(input), options.plain))
+  contents = packed.pack(read_pattern(input), options.plain)
+  check_replaceable(out, options.out, :packed_file)
+  write(out, contents)
 }
 
 fn run_unpack(input: cli.File, given: cli.File?) fails Failure {
@@ -239,10 +257,17 @@ fn run_shrink(input: cli.File, options: ShrinkOptions) fails Failure {
   original = read_pattern(input)
   mask = read_mask(options.protect, original)
   limits = Limits { tile: options.tile, max_run: options.max_run, tolerance: options.tolerance }
+
+  // The search is slow, so a refusal comes before it, but a file could also turn up meanwhile.
+  check_replaceable(out, options.out, :packed_file)
+  check_replaceable(picture, options.preview, :preview_file)
   shrunk = shrink.shrink(original, mask, limits, options.passes, options.plain)
+  drawing = preview.draw(original, shrunk.pattern)
+  check_replaceable(out, options.out, :packed_file)
+  check_replaceable(picture, options.preview, :preview_file)
 
   // The packed file comes last, so that a run which fails to write leaves nothing new to burn.
-  write(picture, preview.draw(original, shrunk.pattern))
+  write(picture, drawing)
 
   // Two new names may only now prove to be one file, as on a disk that ignores case.
   check_outputs_differ(out, picture)
@@ -324,6 +349,21 @@ fn check_holds(file: Setting, contents: [u8]) fails Failure {
   if not is_same {
     fail :bad_usage("--out is needed, since {file} exists and may be an original")
   }
+}
+
+// Refuses a made name that has someone else's file under it. Pipes and devices aren't opened.
+fn check_replaceable(output: Setting, given: cli.File?, kind: Kind) fails Failure {
+  if given is not none or not is_file(output) { return }
+  needed = "{kind.option} is needed, since {output} exists"
+  start = read_start(output) catch _ { fail :bad_usage("{needed} and can't be read") }
+  if not kind.may_replace(start) { fail :bad_usage("{needed} and isn't {kind.noun}") }
+}
+
+fn read_start(file: Setting) -> List<u8> {
+  var start = List.filled(start_size, u8(0))
+  size = io.open(path_of(file)).read_at(0, edit start)
+  start.truncate(size)
+  start
 }
 
 // Refuses two outputs that are one file.

@@ -284,7 +284,7 @@ test "shrink needs the fabric limit, and numbers that make sense" with scenarios
 test "pack names its file after the pattern, and replaces an earlier one" with scenarios {
   with_tool(() => {
     write_file("jeans.pbm", "P1\n8 2\n01000001\n01000010\n")
-    if each(false, true) { write_file("jeans.dbp", "an earlier output") }
+    if each(false, true) { write_file("jeans.dbp", packed.pack(noise(9, 9, 80, 1))) }
     expect run_command("pack jeans.pbm") == CommandResult {}
     expect run_command("unpack jeans.dbp -o /dev/stdout") == CommandResult { stdout: "P4\n8 2\nAB" }
   })
@@ -359,8 +359,9 @@ test "shrink's files and report are the same whoever names them, and replace ear
   )
   with_tool(() => {
     write_file("noise.pbm", pbm.format(noise(24, 24, 80, 1)))
-    write_file(out, "an earlier output")
-    write_file(picture, "an earlier preview")
+    earlier = noise(9, 9, 80, 1)
+    write_file(out, packed.pack(earlier))
+    write_file(picture, preview.draw(earlier, earlier))
     named = run_command("shrink noise.pbm --max-run 4 -o out --preview p")
     expect named.exit_code == 0 and run_command("shrink noise.pbm --max-run 4 {options}") == named
     expect written(out) == written("out") and written(picture) == written("p")

@@ -76,6 +76,9 @@ pub fn pack_with(pattern: Pattern, repeat: Repeat?) -> List<u8> {
   file
 }
 
+// The rest of the file may be damaged or missing.
+pub fn starts_as_packed(file: [u8]) -> Bool { file.starts_with(plain_magic) or uses_repeat(file) }
+
 pub fn uses_repeat(file: [u8]) -> Bool { file.starts_with(repeat_magic) }
 
 pub fn unpack(file: [u8]) -> Pattern fails Problem {
@@ -92,7 +95,7 @@ pub fn unpack(file: [u8]) -> Pattern fails Problem {
     file.size >= 4 and file.be32(file.size - 4) == crc.crc32(0, file[..file.size - 4])
   }
 
-  if not file.starts_with(plain_magic) and not uses_repeat(file) { fail :not_packed }
+  if not starts_as_packed(file) { fail :not_packed }
   start = header_size + if uses_repeat(file) { repeat_size } else { 0 }
   end = file.size - checksum_size
   if end < start or file.be32(end) != crc.crc32(0, file[..end]) { fail :damaged }

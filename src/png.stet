@@ -8,30 +8,42 @@ pub data Picture { width: Size, height: Size, pixels: List<u8> } where pixels.si
 
 const signature: List<u8> = [0x89, 'P', 'N', 'G', '\r', '\n', 0x1a, '\n']
 
+// The height comes after the signature, the first chunk's size and kind, and the width.
+const height_offset = 20
+
 // The most that one of DEFLATE's stored blocks can hold.
 const block_size = 0xffff
 
 pub fn encode(picture: Picture, palette: [Color; 256]) -> List<u8> {
   require picture.width > 0, picture.height > 0
 
-  // It has eight bits for a pixel, a palette, and no interlacing.
-  layout: List<u8> = [8, 3, 0, 0, 0]
-  header = concat([u32(picture.width).be_bytes(), u32(picture.height).be_bytes(), layout])
-
-  var colors = List<u8>(), rows = List<u8>()
-  for color in palette { colors.extend([color.red, color.green, color.blue]) }
+  var rows = List<u8>()
   for row in picture.pixels.chunks(picture.width) {
     rows.push(0)  // The row has no filter.
     rows.extend(row)
   }
 
   concat([
-    signature,
-    chunk("IHDR", header),
-    chunk("PLTE", colors),
+    opening(u32(picture.width), u32(picture.height), palette),
     chunk("IDAT", zlib_stored(rows)),
     chunk("IEND", []),
   ])
+}
+
+// Returns true if a file starts as `encode` would start it, for a picture of any height.
+pub fn starts_like(file: [u8], width: u32, palette: [Color; 256]) -> Bool {
+  file.be32(height_offset) is some(height) and file.starts_with(opening(width, height, palette))
+}
+
+// Returns all that comes before the pixels.
+fn opening(width: u32, height: u32, palette: [Color; 256]) -> List<u8> {
+  // It has eight bits for a pixel, a palette, and no interlacing.
+  layout: List<u8> = [8, 3, 0, 0, 0]
+  header = concat([width.be_bytes(), height.be_bytes(), layout])
+
+  var colors = List<u8>()
+  for color in palette { colors.extend([color.red, color.green, color.blue]) }
+  concat([signature, chunk("IHDR", header), chunk("PLTE", colors)])
 }
 
 fn chunk(kind: Str, body: [u8]) -> List<u8> {

@@ -11,6 +11,10 @@ const panel_width = 512
 const most_overview_height = 640
 const gutter = 12
 
+// A preview is known by this width and the palette, so if either changed, `shrink` would no longer
+// replace those that are already on a user's disk.
+const sheet_width = 2 * panel_width + 3 * gutter
+
 // The close-up shows this many dots, each as a square of pixels.
 const zoom = 4
 const close_up_width = panel_width / zoom
@@ -40,6 +44,8 @@ pub fn draw(original: Pattern, nudged: Pattern) -> List<u8> {
   png.encode(compose(original, nudged), palette)
 }
 
+pub fn starts_as_preview(file: [u8]) -> Bool { png.starts_like(file, u32(sheet_width), palette) }
+
 fn compose(original: Pattern, nudged: Pattern) -> Picture {
   require nudged.is_same_size(original)
 
@@ -47,7 +53,7 @@ fn compose(original: Pattern, nudged: Pattern) -> Picture {
   overviews = [overview(original), overview(nudged)]
   close_ups = [close_up(original, left, top), close_up(nudged, left, top)]
 
-  width = 2 * panel_width + 3 * gutter
+  width = sheet_width
   height = overviews[0].height + close_ups[0].height + 3 * gutter
   var sheet = Picture { width, height, pixels: List.filled(width * height, background) }
   for side in 0..2 {

@@ -74,3 +74,14 @@ expect_needed("--out", "unpack named.dbp")
 Path("other.pbm").write_text(PATTERN)
 os.symlink("other.pbm", "in.dbp")
 expect_needed("--out", "pack in.pbm")
+
+# Under a made name, a link to standard output is written to, and so is a pipe.
+os.remove("in.dbp")
+os.symlink("/dev/stdout", "in.dbp")
+packed = run("pack in.pbm -o /dev/stdout")
+assert run("pack in.pbm") == packed
+subprocess.run(["bash", "-c", '"$PROGRAM" pack in.pbm > printed'], check=True)
+assert read("printed") == packed
+with subprocess.Popen(["cat", "pipe.dbp"], stdout=subprocess.PIPE) as reader:
+    run("pack pipe.pbm")
+    assert reader.stdout.read() == packed
