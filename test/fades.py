@@ -1,4 +1,4 @@
-"""Helpers for the scripts: fades of 1000 by 1400 dots, under thresholds that repeat."""
+"""Helpers for the scripts: fades and bold shapes of 1000 by 1400 dots, under thresholds that repeat."""
 import math
 import random
 
@@ -12,10 +12,10 @@ def bayer(x, y):
     return (order + 0.5) / 64
 
 
-def random_tile():
+def random_tile(side=64):
     draw = random.Random(1).random
-    tile = [[draw() for _ in range(64)] for _ in range(64)]
-    return lambda x, y: tile[y % 64][x % 64]
+    tile = [[draw() for _ in range(side)] for _ in range(side)]
+    return lambda x, y: tile[y % side][x % side]
 
 
 def screen(degrees):
@@ -37,6 +37,23 @@ def fade(threshold, grain=0):
         return "01"[shade * draw(1 - grain, 1 + grain) > threshold(x, y)]
 
     return [int("".join([dot(x, y) for x in range(WIDTH)]), 2) for y in range(HEIGHT)]
+
+
+def checks(side):
+    return lambda x, y: (x // side + y // side) % 2
+
+
+def discs(x, y):
+    return (x % 200 - 100) ** 2 + (y % 200 - 100) ** 2 < 75**2
+
+
+def bold(is_dark, threshold, width=WIDTH, height=HEIGHT):
+    """Returns the rows of shapes that are shaded 0.9, on a ground of 0.1."""
+
+    def dot(x, y):
+        return "01"[(0.9 if is_dark(x, y) else 0.1) > threshold(x, y)]
+
+    return [int("".join([dot(x, y) for x in range(width)]), 2) for y in range(height)]
 
 
 def save(path, rows, width=WIDTH):

@@ -20,8 +20,12 @@ def digest(path):
 
 
 dithered, tiled = fade(bayer), fade(random_tile())
-for rows in [dithered, fade(screen(15)), fade(screen(45)), tiled]:
+screened = [fade(screen(15)), fade(screen(45))]
+
+# The sizes are those of README.md's table, and may grow by 2% at most.
+for rows, size in zip([dithered, *screened, tiled], [1355, 3620, 2887, 11_300]):
     expect_a_quarter(rows)
+    assert len(read("fade.dbp")) <= 1.02 * size
 assert decode(read("fade.dbp")) == (WIDTH, tiled)
 
 for left, top in [(0, 0), (7000, 10_600), (1237, 4321)]:
