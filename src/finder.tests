@@ -1,5 +1,6 @@
+import random
 import ./packed
-import ./samples { SmallSide, drawn, noise, pattern_by, screened, tiled }
+import ./samples { Shape, SmallSide, drawn, noise, pattern_by, repeat_at, screened, tiled }
 
 // Returns the size with the repeat that's found, in percent of the plain size.
 fn percent_of_plain(pattern: Pattern) -> Int {
@@ -21,6 +22,23 @@ test "a slanted repeat is found, at the corners of the reach" {
 
 test "a screen is predicted, though it never repeats exactly" {
   expect percent_of_plain(screened(200, 200, each(15.0, 45.0), 0.0)) < 50
+}
+
+// The finder only estimates, so the cases come from fixed seeds and are the same on every run.
+test "whatever the artwork, the repeat does about as well as one that's read off the tile" {
+  set_time_limit(120s)
+  (shape, seed) = (each(Shape.all), each(0..6))
+  var rng = random.new(seed * Shape.all.size + Int(shape))
+  (across, down, size) = (24 + rng.below(41), 24 + rng.below(41), 12 + rng.below(100))
+  (light, dark) = (rng.below(15), 85 + rng.below(16))
+  tile = List.filled_by(across * down, _ => rng.below(100))
+  pattern = pattern_by(320, 320, (x, y) => {
+    tile[y % down * across + x % across] < if shape.has(size, x, y) { dark } else { light }
+  })
+
+  known = repeat_at([(-across, 0), (0, -down), (-across, -down), (0, -1), (1, -1), (-1, -1)])
+  found_size = packed.pack_with(pattern, find_repeat(pattern)).size
+  expect found_size * 10 <= packed.pack_with(pattern, known).size * 11
 }
 
 test "a repeat is found wherever it lies in a blank or a solid pattern" {

@@ -101,3 +101,20 @@ pub fn plain_darkness(pattern: Pattern, x: Int, y: Int) -> Int {
 
   total
 }
+
+// Artwork in two shades.
+pub type Shape = checks | diamonds | discs | stripes | camouflage
+
+// Says if a dot is in the darker shade, for shapes that are about `size` dots across.
+pub fn Shape.has(self, size: Int, x: Int, y: Int) -> Bool {
+  match self {
+    :checks => (x / size + y / size) % 2 == 1
+    :diamonds => ((x + y) / size + (x - y).floor_div(size)) % 2 == 0
+    :discs => (x % size - size / 2).pow(2) + (y % size - size / 2).pow(2) < size * size / 7
+    :stripes => x / size % 2 == 1
+    :camouflage => {
+      (u, v) = (F64(x) / F64(size), F64(y) / F64(size))
+      (3.1 * u + v).sin() + (2.7 * v - 1.3 * u).sin() + (1.9 * (u + v)).cos() > 0.0
+    }
+  }
+}
