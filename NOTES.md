@@ -25,9 +25,9 @@ Rules 1 to 4 hold for both kinds of file.
 - A run that was already too long may stay, shrink or be split, and never grows. The report doesn't
   warn of it.
 - A side may be up to 2,147,483,647 dots, and there's no other limit on size.
-- `pack` and `shrink` find a pattern's repeat by themselves, wherever the fade lies in a blank
-  pattern. It may be slanted, needn't be a whole number of dots, and may reach 64 dots across and 64
-  down. `shrink` also nudges dots toward it.
+- `pack` and `shrink` find a pattern's repeat by themselves, under a fade or bold shapes, wherever
+  those lie in a blank pattern. It may be slanted, needn't be a whole number of dots, and may reach 64
+  dots across and 64 down. `shrink` also nudges dots toward it.
 - A pattern has one repeat, for all of it. One that seems to save less than 3% on a sample of the
   dots isn't tried, so noise and error diffusion usually stay plain.
 - A file that uses a repeat starts with `DBP2`, and a plain one with `DBP1`. `unpack` reads both.
@@ -38,6 +38,10 @@ Rules 1 to 4 hold for both kinds of file.
   smaller that is than `shrink --plain`'s, or `none` if it's plain.
 - The fades in test/fades.py (Bayer, a random tile, and screens at 15 and 45 degrees) pack to at most
   a quarter of their plain size. With grain, shrinking the 15 degree one saves at least 5% more.
+  None packs to over 2% more than README.md's table says.
+- Under random tiles of 32, 48 and 64 dots, with shades of 0.1 and 0.9, checks of 50, 100 and 200 pack
+  to at most a quarter of their plain size, and discs 150 wide and 200 apart to at most half. Checks
+  of 200 under the tile of 64 do so too when they fill 96 million dots, or lie on that many blank ones.
 - On 96 million dots, `shrink` takes at most three times as long as with `--plain`, and `unpack` at
   most twice as long as for a plain file.
 - Tiles start at the top left, and those at the right and bottom edges may be cut short.

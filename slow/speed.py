@@ -1,5 +1,5 @@
 #!/usr/bin/env python3
-"""Times 96 million dots with and without --plain. It needs a quiet machine, and about two minutes.
+"""Times 96 million dots with and without --plain. It needs a quiet machine, and about three minutes.
 
     stet build && cd tmp && PROGRAM=./main python3 ../slow/speed.py
 """
@@ -9,7 +9,8 @@ import time
 
 sys.path.insert(0, os.path.join(os.path.dirname(__file__), "..", "test"))
 from check import read, run
-from fades import bayer, fade, filling_jeans, on_blank_jeans, random_tile, save, screen
+from fades import bayer, bold, checked_jeans, checks, fade, filling_jeans, on_blank_jeans
+from fades import random_tile, save, screen
 
 
 def seconds(arguments):
@@ -24,6 +25,8 @@ for name, rows in [
     ("tile", filling_jeans(fade(random_tile()))),
     ("grainy", filling_jeans(grainy)),
     ("mostly blank", on_blank_jeans(grainy, 6001, 9000)),
+    ("checks", checked_jeans()),
+    ("checks on blank", on_blank_jeans(bold(checks(200), random_tile()), 6001, 9000)),
 ]:
     save("jeans.pbm", rows, 8000)
     shrink = "shrink jeans.pbm --max-run 6 --preview jeans.png"

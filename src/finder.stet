@@ -2,6 +2,7 @@
 //
 // Every place in reach is scored by how closely the dots there follow the sampled ones. The best go
 // on a shortlist, from which the repeat takes one at a time, each for what it adds to those before.
+// Bold shapes can fill that list with places of their own, so a second one goes by specks alone.
 // These are only estimates, and the real size is measured afterward.
 import masks
 import math { pi }
@@ -14,9 +15,10 @@ import ./repeat { Place, Repeat, is_place, place_count, reach }
 const sample_size = 4096
 const band_height = 16
 const shortlist_size = 200
+const speck_list_size = 40
 
-// A repeat has to cost less than this share of what the nearest dots do. Even in a pattern with no
-// repeat, the best of so many places save a percent or so.
+// A repeat has to cost less than this share of what the nearest dots do, or the repeat that it
+// would replace. Even in a pattern with no repeat, the best of so many places save a percent or so.
 const most_cost = 0.97
 
 // Up to 64 dots of a row, starting at (x, y). `inside` marks those that are within the pattern.
@@ -29,7 +31,9 @@ pub fn find_repeat(pattern: Pattern) -> Repeat? {
   sample = take_sample(pattern)
   nearest = neighborhood.places[3..].map(((right, down)) => Place { right, down })
   (_, near_cost) = choose(pattern, sample, nearest)
-  (chosen, cost) = choose(pattern, sample, nearest + shortlist(pattern, sample))
+  first = choose(pattern, sample, nearest + shortlist(pattern, sample))
+  second = choose(pattern, sample, nearest + first.0 + speck_list(pattern, sample))
+  (chosen, cost) = if second.1 < most_cost * first.1 { second } else { first }
   if cost >= most_cost * near_cost { return none }
 
   // A place that comes again changes no prediction.
@@ -82,6 +86,32 @@ inline fn Word.seen_at(self, pattern: Pattern, place: Place) -> u64 {
 fn shortlist(pattern: Pattern, sample: [Word]) -> List<Place> {
   claim terminates
 
+  scored =
+    parallel.map(places_in_reach(pattern), place => (likeness(pattern, sample, place), place))
+  best_of(scored, shortlist_size)
+}
+
+// Each place comes with those beside it, which tell whether the shade there is the same as here.
+fn speck_list(pattern: Pattern, sample: [Word]) -> List<Place> {
+  claim terminates
+
+  scored =
+    parallel.map(places_in_reach(pattern), place => (shared_specks(pattern, sample, place), place))
+  var places = List<Place>()
+  for place in best_of(scored, speck_list_size) {
+    for right in place.right - 1..=place.right + 1 {
+      if is_place(right, place.down) { places.push_unique(Place { right, down: place.down }) }
+    }
+  }
+
+  places
+}
+
+fn best_of(scored: [(F64, Place)], count: Size) -> List<Place> {
+  scored.sorted_by(((score, _)) => -score).first_items(count).map(((_, place)) => place)
+}
+
+fn places_in_reach(pattern: Pattern) -> List<Place> {
   var places = List<Place>()
   across = min(reach, pattern.width - 1)
   for up in 0..=min(reach, pattern.height - 1) {
@@ -90,8 +120,7 @@ fn shortlist(pattern: Pattern, sample: [Word]) -> List<Place> {
     }
   }
 
-  scored = parallel.map(places, place => (likeness(pattern, sample, place), place))
-  scored.sorted_by(((score, _)) => -score).first_items(shortlist_size).map(((_, place)) => place)
+  places
 }
 
 // This is in proportion to the square of the correlation, since opposites predict each other too.
@@ -108,6 +137,25 @@ simd fn likeness(pattern: Pattern, sample: [Word], place: Place) -> F64 {
   if there == 0 or there == dots { return 0.0 }
   covariance = F64(dots) * F64(both) - F64(here) * F64(there)
   covariance * covariance / (F64(there) * F64(dots - there))
+}
+
+// Says how far the specks at a place agree with the sample's, or else are their opposites.
+simd fn shared_specks(pattern: Pattern, sample: [Word], place: Place) -> F64 {
+  var both = 0, opposite = 0
+  for word in sample {
+    seen = word.seen_at(pattern, place)
+    shared = specks(word.dots, word.inside) & specks(seen, word.inside)
+    both += shared.count_ones()
+    opposite += (shared & (word.dots ^ seen)).count_ones()
+  }
+
+  F64(both - 2 * opposite).abs()
+}
+
+// A speck is a dot that's unlike both of those beside it. The dither makes them, whereas a bold
+// shape makes none, even at its edge.
+inline fn specks(dots: u64, inside: u64) -> u64 {
+  (dots ^ (dots >> 1)) & (dots ^ (dots <<% 1)) & (inside >> 1) & (inside <<% 1)
 }
 
 // Returns the places that it's worth taking from the candidates, and what the sample then costs.

@@ -4,7 +4,7 @@ import os
 import subprocess
 
 from check import read, run
-from fades import WIDTH, bold, checks, discs, on_blank_jeans, random_tile, save
+from fades import WIDTH, bold, checked_jeans, checks, discs, on_blank_jeans, random_tile, save
 
 
 def expect_share(share, rows, width=WIDTH):
@@ -20,10 +20,7 @@ for tile in map(random_tile, [64, 48, 32]):
         expect_share(1 / 4, bold(checks(side), tile))
     expect_share(1 / 2, bold(discs, tile))
 
-# Together, the checks and the tile repeat every 1600 dots. Both of these have 96 million.
-square = bold(checks(200), random_tile(), 1600, 1600)
-band = [int.from_bytes(row.to_bytes(200, "big") * 5, "big") for row in square]
-expect_share(1 / 4, (band * 8)[:12_000], 8000)
+expect_share(1 / 4, checked_jeans(), 8000)
 expect_share(1 / 4, on_blank_jeans(bold(checks(200), random_tile()), 1237, 4321), 8000)
 
 save("checks.pbm", bold(checks(100), random_tile(), 256, 256), 256)
