@@ -557,3 +557,15 @@ test "a file has to start as an output does, to the last byte" with scenarios {
   (out, picture) = each<(Occupant?, Occupant?)>((file, none), (none, file))
   expect_replaced_by_the_rule(:both_made, out, picture)
 }
+
+test "if the packed file can't be written, the earlier preview stays" with scenarios {
+  with_tool(() => {
+    write_file("seat.pbm", "P1\n8 2\n01000001\n01000010\n")
+    write_file("seat.png", "P1\n8 2\n01000011\n01000101\n")
+    expect run_command("shrink seat.pbm --max-run 6 -o missing/seat.dbp --preview seat.png")
+      == refused(3, "missing/seat.dbp: no such file or folder")
+
+    ran = run_command("shrink seat.png --max-run 6 -o kept.dbp")
+    expect ran.exit_code == 0 and ran.stdout == "" and ran.stderr.contains("8 x 2 dots, 6 burned")
+  })
+}
