@@ -569,3 +569,77 @@ test "if the packed file can't be written, the earlier preview stays" with scena
     expect ran.exit_code == 0 and ran.stdout == "" and ran.stderr.contains("8 x 2 dots, 6 burned")
   })
 }
+
+// What keeps an output from being written.
+type Obstacle = no_folder | locked_folder | locked_file | is_folder | link_to_nowhere
+
+fn Obstacle.put_at(self, folder: Path, file: Path) {
+  if self is not :locked_folder { io.remove(file) }
+  match self {
+    :no_folder => io.remove(folder)
+    :locked_folder => file_details.chmod(folder, 0o500)
+    :locked_file => {
+      io.save(file, "")
+      file_details.chmod(file, 0o400)
+    }
+    :is_folder => io.make_folders(file)
+    :link_to_nowhere => file_details.make_symlink("missing/file", file)
+  }
+}
+
+const shrink_noise = "shrink noise.pbm --max-run 4 --passes 1"
+const shrink_to_both = "{shrink_noise} -o a/out --preview b/view"
+
+// Each output has a folder of its own, with or without an earlier file.
+fn with_two_outputs(scene: fn()) {
+  (has_out, has_view) = (each(false, true), each(false, true))
+  with_tool(() => {
+    write_file("noise.pbm", pbm.format(noise(24, 8, 80, 1)))
+    io.make_folders("a")
+    io.make_folders("b")
+    if has_out { write_file("a/out", "an earlier output") }
+    if has_view { write_file("b/view", "an earlier preview") }
+    scene()
+  })
+}
+
+test "whatever is in the way of either output, no file changes" with scenarios {
+  (obstacle, is_view) = (each(Obstacle.all), each(false, true))
+  with_two_outputs(() => {
+    if is_view { obstacle.put_at("b", "b/view") } else { obstacle.put_at("a", "a/out") }
+    before = all_files()
+    expect run_command(shrink_to_both).exit_code == 3 and all_files() == before
+  })
+}
+
+// Returns the sizes of the packed file and the preview, which it writes under other names.
+fn sizes_of_outputs() -> (Size, Size) {
+  expect run_command("{shrink_noise} -o spare.dbp --preview spare.png").exit_code == 0
+  (written("spare.dbp").size, written("spare.png").size)
+}
+
+test "wherever the disk fills up, no file changes" with scenarios {
+  with_two_outputs(() => {
+    (out, view) = sizes_of_outputs()
+    room = each(0, out - 1, out, view - 1, view, out + view - 1)
+    main_host().edit_disk(disk => { disk.free_bytes = room })
+    before = all_files()
+    expect run_command(shrink_to_both).exit_code == 3 and all_files() == before
+  })
+}
+
+fn changes_so_far() -> Int { main_host().edit_disk(disk => disk.changes_tried) }
+
+test "whichever step of saving fails, no file changes until both are on the disk" with scenarios {
+  with_two_outputs(() => {
+    start = changes_so_far()
+    _ = sizes_of_outputs()
+
+    // The last three steps are between the two replacements, or after them: syncing the first's
+    // folder, renaming the second file, and syncing its folder.
+    step = each(0..changes_so_far() - start - 3)
+    main_host().edit_disk(disk => { disk.failing_changes = [step] })
+    before = all_files()
+    expect run_command(shrink_to_both).exit_code == 3 and all_files() == before
+  })
+}

@@ -1,0 +1,65 @@
+#!/usr/bin/env python3
+"""Pairs each kind of output with each that can't be written, with real links, pipes and devices."""
+import itertools
+import os
+import subprocess
+import tempfile
+from pathlib import Path
+
+from check import read, run
+
+SHRINK = "shrink in.pbm --max-run 4"
+
+
+def shrink(out, preview):
+    """Standard output and descriptor 3 go to regular files, and descriptor 4 to a closed pipe."""
+    closed, pipe = os.pipe()
+    os.close(closed)
+    line = f'"$PROGRAM" {SHRINK} -o {out} --preview {preview} > sent/1 3> sent/3 4>&{pipe}'
+    ran = subprocess.run(["bash", "-c", line], pass_fds=[pipe], capture_output=True, timeout=60)
+    os.close(pipe)
+    return ran
+
+
+def all_files():
+    return {path: path.is_file() and read(path) for path in [*kept.iterdir(), *shared.iterdir()]}
+
+
+def start_afresh():
+    for name in files.values():
+        Path(name).unlink(missing_ok=True)
+    for folder in [kept, shared]:
+        (folder / "earlier").write_text("an earlier output")
+    (kept / "target").write_text("an earlier output")
+
+
+Path("in.pbm").write_text("P1 8 2 01000001 01000010")
+run(f"{SHRINK} -o in.dbp --preview in.png")
+for folder in ["kept", "sent"]:
+    os.mkdir(folder)
+os.symlink("kept/target", "link")
+os.symlink("/dev/stdout", "to-stdout")
+
+# Files in /dev/shm are saved like any others, though they're under /dev.
+with tempfile.TemporaryDirectory(dir="/dev/shm" if os.access("/dev/shm", os.W_OK) else ".") as name:
+    kept, shared = Path("kept"), Path(name)
+
+    # These give the file that each name's bytes end up in.
+    files = {name: name for name in ["kept/new", "kept/earlier", f"{shared}/earlier"]}
+    files["link"] = "kept/target"
+    streams = {"/dev/stdout": "sent/1", "to-stdout": "sent/1", "/dev/fd/3": "sent/3"}
+    outputs = files | streams
+
+    for good, bad in itertools.product(outputs, ["missing/x", "kept", "/dev/full", "/dev/fd/4"]):
+        for pair in [(good, bad), (bad, good)]:
+            start_afresh()
+            before = all_files()
+            ran = shrink(*pair)
+            assert ran.returncode == 3 and all_files() == before, ran
+
+    for out, preview in itertools.product(outputs, outputs):
+        if outputs[out] != outputs[preview]:
+            start_afresh()
+            ran = shrink(out, preview)
+            assert ran.returncode == 0 and ran.stderr.startswith(b"pattern "), ran
+            assert (read(outputs[out]), read(outputs[preview])) == (read("in.dbp"), read("in.png"))
