@@ -16,6 +16,8 @@ None.
 8. The same input and options give the same file, on any number of cores.
 9. Under a name that was made for me, I never lose a file that's neither empty nor an earlier output
    of that kind.
+10. Where one of `shrink`'s outputs can't be written, neither file changes, and nothing is left beside
+    them, within the limits in README.md.
 
 Rules 1 to 4 hold for both kinds of file.
 
@@ -51,8 +53,10 @@ Rules 1 to 4 hold for both kinds of file.
 - In the blurred view, everything beyond the pattern's edges counts as a gap, and only the
   spots inside them are compared.
 - If nudging doesn't save at least a byte, no dot moves.
-- Each output is replaced by itself, whole or not at all. The preview is written first, so a run
-  that fails may leave a new preview beside an old packed file.
+- Each output is replaced whole or not at all, and the preview before the packed file. The disk needs
+  room for both new files beside the old ones.
+- If one of `shrink`'s outputs is a pipe or a device, it gets its bytes once the other is on the disk,
+  and before that's replaced. If its reader has gone, `shrink` exits with 3, even for standard output.
 - An output that I leave out is named after another file, in that one's folder, with a new ending:
   the packed file after the pattern (`.dbp`), the preview after the packed file (`.png`), and
   `unpack`'s result after the packed file (`.pbm`). It holds the same bytes as if I had named it.

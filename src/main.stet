@@ -1,5 +1,6 @@
 // The command line and its files. No other module reads or writes anything.
 import cli
+import file_changes
 import file_details
 import io
 import system { Setting }
@@ -62,11 +63,12 @@ fn Kind.may_replace(self, start: [u8]) -> Bool {
   }
 }
 
-// Inputs are never overwritten. Files change only through `write`, and after the last read. Only
-// the commands listed here touch files, and each claims `differs_from_inputs` of what it writes.
-claim never uses files except [files.read, write]
+// Inputs are never overwritten. Files change only through `write` and `write_both`, and after the
+// last read. Only the commands listed here touch files, and each claims `differs_from_inputs` of
+// what it writes.
+claim never uses files except [files.read, write, write_both]
 claim never uses files except [run_shrink, run_pack, run_unpack]
-claim before io.read(_, _) { not write called }
+claim before io.read(_, _) { not write called and not write_both called }
 
 spec fn differs_from_inputs(output: Setting) -> Bool {
   every io.read(input, _) returned _ { io.is_same_file(path_of(output), input) returned false }
@@ -78,13 +80,6 @@ spec fn is_named(output: Setting, given: cli.File?, source: Setting, ending: Lit
     identical(output, file.setting())
   } else {
     identical(source.with_extension(ending), some(output))
-  }
-}
-
-spec fn is_preview(file: Setting, input: cli.File, options: ShrinkOptions) -> Bool {
-  any name_after_input returned out {
-    is_named(out, options.out, input.setting(), "dbp")
-      and is_named(file, options.preview, out, "png")
   }
 }
 
@@ -195,9 +190,11 @@ fn run_unpack(input: cli.File, given: cli.File?) fails Failure {
 }
 
 fn run_shrink(input: cli.File, options: ShrinkOptions) fails Failure {
-  // Apart from the preview, all that's written is a packed file that keeps the user's limits.
-  claim before write(file, contents) {
-    is_preview(file, input, options) or any read_pattern(from) returned original {
+  claim never uses files except [files.read, write_both]
+
+  // The packed file keeps the user's limits.
+  claim before write_both(_, contents, _, _) {
+    any read_pattern(from) returned original {
       any read_mask(named, _) returned mask {
         identical(from, input)
           and identical(named, options.protect)
@@ -214,8 +211,8 @@ fn run_shrink(input: cli.File, options: ShrinkOptions) fails Failure {
   }
 
   // It's no larger than the file that --plain gives, and it's that very file if it's plain.
-  claim before write(file, contents) {
-    is_preview(file, input, options) or any read_pattern(_) returned original {
+  claim before write_both(_, contents, _, _) {
+    any read_pattern(_) returned original {
       any read_mask(_, _) returned mask {
         plain = shrink.plain_file(
           original,
@@ -232,14 +229,16 @@ fn run_shrink(input: cli.File, options: ShrinkOptions) fails Failure {
     }
   }
 
-  claim before write(output, _) { differs_from_inputs(output) }
-  claim before write(output, _) {
-    is_preview(output, input, options) or is_named(output, options.out, input.setting(), "dbp")
+  claim before write_both(packed_name, _, preview_name, _) {
+    differs_from_inputs(packed_name) and differs_from_inputs(preview_name)
   }
 
-  claim if succeeds {
-    any write(output, _) returned _ { is_named(output, options.out, input.setting(), "dbp") }
+  claim before write_both(packed_name, _, preview_name, _) {
+    is_named(packed_name, options.out, input.setting(), "dbp")
+      and is_named(preview_name, options.preview, packed_name, "png")
   }
+
+  claim if succeeds { write_both returned _ }
 
   out = name_after_input(options.out, input, "dbp")
   picture = name_output("--preview", options.preview, out, "png") catch io.Error(e) {
@@ -265,13 +264,7 @@ fn run_shrink(input: cli.File, options: ShrinkOptions) fails Failure {
   drawing = preview.draw(original, shrunk.pattern)
   check_replaceable(out, options.out, :packed_file)
   check_replaceable(picture, options.preview, :preview_file)
-
-  // The packed file comes last, so that a run which fails to write leaves nothing new to burn.
-  write(picture, drawing)
-
-  // Two new names may only now prove to be one file, as on a disk that ignores case.
-  check_outputs_differ(out, picture)
-  write(out, shrunk.file)
+  write_both(out, shrunk.file, picture, drawing)
 
   // Either file may be standard output, so the report stays out of it.
   io.print_error(report.describe(original, mask, shrunk))
@@ -425,6 +418,97 @@ fn read_packed(file: cli.File) -> Pattern fails Failure {
 
 fn read(file: cli.File) -> List<u8> fails Failure {
   io.read(file.path()) catch e { fail :bad_input(e.unquoted()) }
+}
+
+// Replaces neither file until the other output is on the disk, or has gone into its stream.
+fn write_both(out: Setting, contents: [u8], picture: Setting, drawing: [u8]) fails Failure {
+  claim never uses files except [files.read, write_now, write_after]
+  claim before write_now(file, bytes) {
+    identical((file, bytes), (out, contents)) or identical((file, bytes), (picture, drawing))
+  }
+
+  claim before write_after(file, bytes, _) {
+    identical((file, bytes), (out, contents)) or identical((file, bytes), (picture, drawing))
+  }
+
+  claim if succeeds { write_now(out) returned _ or write_after(out) returned _ }
+  claim if succeeds {
+    write_now(picture) returned _ or write_after(picture) returned _
+  }
+
+  if not is_stream(out) {
+    // The packed file is replaced last, so a run that stops between the two leaves nothing new to
+    // burn.
+    write_after(out, contents, () => {
+      write_now(picture, drawing)
+
+      // Two new names may only now prove to be one file, as on a disk that ignores case.
+      check_outputs_differ(out, picture)
+    })
+  } else if not is_stream(picture) {
+    write_after(picture, drawing, () => write_now(out, contents))
+  } else {
+    write_now(picture, drawing)
+    write_now(out, contents)
+  }
+}
+
+// A pipe, a device or an open descriptor gets its bytes at once, and can't be replaced.
+fn is_stream(output: Setting) -> Bool fails Failure {
+  {
+    kind = io.stat(path_of(output))?.kind else :file
+    if kind is not :file { return kind is not :folder }
+
+    // /dev/stdout and its like may lead to a regular file, and a save doesn't follow a link to one.
+    _ = file_details.resolve_link(path_of(output)) catch io.Error { reason: :denied, .. } {
+      return true
+    }
+
+    is_under_dev(output) and not io.is_within(path_of(output.parent_folder()), "/dev/shm")
+  } catch e {
+    fail :write_failed(e.unquoted())
+  }
+}
+
+// Puts the contents on the disk under a hidden name, and only replaces the file if `other`
+// succeeds.
+fn write_after(file: Setting, contents: [u8], other: fn() fails Failure) fails Failure {
+  claim never uses files except [
+    file_changes.save_by_writer,
+    file_changes.Writer.add,
+    file_changes.Writer.sync,
+    other,
+  ]
+  claim before file_changes.save_by_writer(path, _, _) { path == path_of(file) } except [other]
+  claim if succeeds { file_changes.save_by_writer returned _ }
+
+  file_changes.save_by_writer(path_of(file), (edit hidden) => {
+    hidden.add(contents)
+    hidden.sync()
+    other()
+  }) catch io.Error(e) {
+    fail Failure.write_failed(e.unquoted())
+  }
+}
+
+// If standard output's reader has gone, `write` ends the program, which would leave a hidden file
+// behind. This fails instead.
+fn write_now(file: Setting, contents: [u8]) fails Failure {
+  claim never uses files except [files.read, write]
+  claim before write(name, bytes) { identical(name, file) and bytes == contents }
+  claim before io.write_stdout(bytes) { bytes == contents }
+  claim if succeeds { write returned _ or io.write_stdout returned _ }
+
+  {
+    is_pipe = (io.stat(path_of(file))?.kind else :file) is :pipe | :socket
+    if is_pipe and io.is_same_file(path_of(file), "/dev/stdout") {
+      io.write_stdout(contents)
+    } else {
+      write(file, contents)
+    }
+  } catch io.Error(e) {
+    fail Failure.write_failed(e.unquoted())
+  }
 }
 
 // A file is replaced whole or not at all.

@@ -371,8 +371,8 @@ test "shrink's files and report are the same whoever names them, and replace ear
 test "a bad path for the packed file exits with 3, and leaves no preview" with scenarios {
   long = "x".repeat(300)
   (bad, message) = each(
-    ("missing/x", "missing/x.png: no such file or folder"),
-    ("missing/deeper/x", "missing/deeper/x.png: no such file or folder"),
+    ("missing/x", "missing/x: no such file or folder"),
+    ("missing/deeper/x", "missing/deeper/x: no such file or folder"),
     ("in.pbm/x", "in.pbm/x.png: it isn't a folder"),
     ("in.pbm/", "in.pbm/: it's a folder"),
     (".", ".: it's a folder"),
@@ -632,14 +632,36 @@ fn changes_so_far() -> Int { main_host().edit_disk(disk => disk.changes_tried) }
 
 test "whichever step of saving fails, no file changes until both are on the disk" with scenarios {
   with_two_outputs(() => {
+    // The spare files take as many steps to save, since they replace as many others.
+    if io.exists("a/out") { write_file("spare.dbp", "") }
+    if io.exists("b/view") { write_file("spare.png", "") }
     start = changes_so_far()
     _ = sizes_of_outputs()
 
-    // The last three steps are between the two replacements, or after them: syncing the first's
-    // folder, renaming the second file, and syncing its folder.
-    step = each(0..changes_so_far() - start - 3)
+    // The last four steps come after the first replacement: syncing its folder, syncing the second
+    // file once more, renaming that, and syncing its folder.
+    step = each(0..changes_so_far() - start - 4)
     main_host().edit_disk(disk => { disk.failing_changes = [step] })
     before = all_files()
-    expect run_command(shrink_to_both).exit_code == 3 and all_files() == before
+    ran = run_command(shrink_to_both)
+
+    // A save creates a file, copies the mode of any that it replaces, writes and syncs. It carries
+    // on if it can't copy the mode.
+    (has_out, has_view) = (before.has("a/out"), before.has("b/view"))
+    if (has_out and step == 1) or (has_view and step == if has_out { 5 } else { 4 }) {
+      expect ran.exit_code == 0 and written("a/out") == written("spare.dbp")
+      expect written("b/view") == written("spare.png")
+    } else {
+      expect ran.exit_code == 3 and all_files() == before
+    }
+  })
+}
+
+test "on a disk that ignores case, the packed file doesn't replace its preview" with scenarios {
+  with_tool(() => {
+    main_host().edit_disk(disk => { disk.ignores_case = true })
+    expect run_command("shrink in.pbm --max-run 4 -o OUT --preview out")
+      == refused(2, "writing OUT would overwrite out")
+    expect all_files().keys() == ["in.pbm", "out"] and is_ours(written("out"))
   })
 }

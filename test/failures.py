@@ -11,11 +11,11 @@ from check import read, run
 SHRINK = "shrink in.pbm --max-run 4"
 
 
-def shrink(out, preview):
-    """Standard output and descriptor 3 go to regular files, and descriptor 4 to a closed pipe."""
+def shrink(out, preview, stdout="sent/1"):
+    """Descriptor 3 goes to a regular file, and descriptor 4 to a pipe whose reader has gone."""
     closed, pipe = os.pipe()
     os.close(closed)
-    line = f'"$PROGRAM" {SHRINK} -o {out} --preview {preview} > sent/1 3> sent/3 4>&{pipe}'
+    line = f'"$PROGRAM" {SHRINK} -o {out} --preview {preview} 3> sent/3 4>&{pipe} >{stdout}'
     ran = subprocess.run(["bash", "-c", line], pass_fds=[pipe], capture_output=True, timeout=60)
     os.close(pipe)
     return ran
@@ -31,6 +31,13 @@ def start_afresh():
     for folder in [kept, shared]:
         (folder / "earlier").write_text("an earlier output")
     (kept / "target").write_text("an earlier output")
+
+
+def expect_no_change(*arguments):
+    start_afresh()
+    before = all_files()
+    ran = shrink(*arguments)
+    assert ran.returncode == 3 and all_files() == before, ran
 
 
 Path("in.pbm").write_text("P1 8 2 01000001 01000010")
@@ -52,10 +59,11 @@ with tempfile.TemporaryDirectory(dir="/dev/shm" if os.access("/dev/shm", os.W_OK
 
     for good, bad in itertools.product(outputs, ["missing/x", "kept", "/dev/full", "/dev/fd/4"]):
         for pair in [(good, bad), (bad, good)]:
-            start_afresh()
-            before = all_files()
-            ran = shrink(*pair)
-            assert ran.returncode == 3 and all_files() == before, ran
+            expect_no_change(*pair)
+
+    for good, stdout in itertools.product(files, ["/dev/full", "&4", "&-"]):
+        for pair in [(good, "/dev/stdout"), ("/dev/stdout", good)]:
+            expect_no_change(*pair, stdout)
 
     for out, preview in itertools.product(outputs, outputs):
         if outputs[out] != outputs[preview]:
@@ -63,3 +71,12 @@ with tempfile.TemporaryDirectory(dir="/dev/shm" if os.access("/dev/shm", os.W_OK
             ran = shrink(out, preview)
             assert ran.returncode == 0 and ran.stderr.startswith(b"pattern "), ran
             assert (read(outputs[out]), read(outputs[preview])) == (read("in.dbp"), read("in.png"))
+
+# Runs at once may mix their outputs, but each file is whole, and none is left beside them.
+os.mkdir("busy")
+command = [os.environ["PROGRAM"], *f"{SHRINK} -o busy/in.dbp".split()]
+for _ in range(10):
+    runs = [subprocess.Popen(command, stderr=subprocess.DEVNULL) for _ in range(4)]
+    assert [one.wait() for one in runs] == [0] * 4
+    expected = {name: read(name) for name in ["in.dbp", "in.png"]}
+    assert {name: read(f"busy/{name}") for name in os.listdir("busy")} == expected
