@@ -74,6 +74,22 @@ spec fn differs_from_inputs(output: Setting) -> Bool {
   every io.read(input, _) returned _ { io.is_same_file(path_of(output), input) returned false }
 }
 
+// The user gave the name, or it has no regular file, or that's empty or starts as this kind does.
+spec fn loses_nothing(output: Setting, given: cli.File?, kind: Kind) -> Bool {
+  given is not none or has_no_file(output) or any read_start(file) returned start {
+    identical(file, output)
+      and (start.size == 0
+        or (kind is :packed_file and (start.starts_with("DBP1") or start.starts_with("DBP2")))
+        or (kind is :preview_file and preview.starts_as_preview(start)))
+  }
+}
+
+spec fn has_no_file(output: Setting) -> Bool {
+  any io.stat(path) returned found {
+    path == path_of(output) and not (found is some(stat) and stat.kind is :file)
+  }
+}
+
 // An output has the name that the user gave it, or else its source's with a new ending.
 spec fn is_named(output: Setting, given: cli.File?, source: Setting, ending: Literal) -> Bool {
   if given is some(file) {
@@ -145,6 +161,7 @@ fn run_pack(input: cli.File, options: PackOptions) fails Failure {
 
   claim before write(output, _) { differs_from_inputs(output) }
   claim before write(output, _) { is_named(output, options.out, input.setting(), "dbp") }
+  claim before write(output, _) { loses_nothing(output, options.out, :packed_file) }
   claim if succeeds { write returned _ }
 
   out = name_after_input(options.out, input, "dbp")
@@ -171,11 +188,7 @@ fn run_unpack(input: cli.File, given: cli.File?) fails Failure {
   claim before write(output, _) { is_named(output, given, input.setting(), "pbm") }
 
   // Only a name that the user gave is written without finding that no file has it.
-  claim before write(output, _) {
-    given is not none or any io.stat(path) returned found {
-      path == path_of(output) and not (found is some(stat) and stat.kind is :file)
-    }
-  }
+  claim before write(output, _) { given is not none or has_no_file(output) }
 
   claim if succeeds {
     write returned _ or (given is none and check_holds returned _)
@@ -236,6 +249,11 @@ fn run_shrink(input: cli.File, options: ShrinkOptions) fails Failure {
   claim before write_both(packed_name, _, preview_name, _) {
     is_named(packed_name, options.out, input.setting(), "dbp")
       and is_named(preview_name, options.preview, packed_name, "png")
+  }
+
+  claim before write_both(packed_name, _, preview_name, _) {
+    loses_nothing(packed_name, options.out, :packed_file)
+      and loses_nothing(preview_name, options.preview, :preview_file)
   }
 
   claim if succeeds { write_both returned _ }
@@ -346,6 +364,8 @@ fn check_holds(file: Setting, contents: [u8]) fails Failure {
 
 // Refuses a made name that has someone else's file under it. Pipes and devices aren't opened.
 fn check_replaceable(output: Setting, given: cli.File?, kind: Kind) fails Failure {
+  claim if succeeds { loses_nothing(output, given, kind) }
+
   if given is not none or not is_file(output) { return }
   needed = "{kind.option} is needed, since {output} exists"
   start = read_start(output) catch _ { fail :bad_usage("{needed} and can't be read") }
