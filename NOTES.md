@@ -16,8 +16,8 @@ None.
 8. The same input and options give the same file, on any number of cores.
 9. Under a name that was made for me, I never lose a file that's neither empty nor an earlier output
    of that kind.
-10. Where one of `shrink`'s outputs can't be written, neither file changes, and nothing is left beside
-    them, within the limits in README.md.
+10. Where one of `shrink`'s outputs can't be written, neither file changes, and nothing is left
+    beside them, within the limits in README.md.
 
 Rules 1 to 4 hold for both kinds of file.
 
@@ -28,8 +28,8 @@ Rules 1 to 4 hold for both kinds of file.
   warn of it.
 - A side may be up to 2,147,483,647 dots, and there's no other limit on size.
 - `pack` and `shrink` find a pattern's repeat by themselves, under a fade or bold shapes, wherever
-  those lie in a blank pattern. It may be slanted, needn't be a whole number of dots, and may reach 64
-  dots across and 64 down. `shrink` also nudges dots toward it.
+  those lie in a blank pattern. It may be slanted, needn't be a whole number of dots, and may reach
+  64 dots across and 64 down. `shrink` also nudges dots toward it.
 - A pattern has one repeat, for all of it. One that seems to save less than 3% on a sample of the
   dots isn't tried, so noise and error diffusion usually stay plain.
 - A file that uses a repeat starts with `DBP2`, and a plain one with `DBP1`. `unpack` reads both.
@@ -41,9 +41,10 @@ Rules 1 to 4 hold for both kinds of file.
 - The fades in test/fades.py (Bayer, a random tile, and screens at 15 and 45 degrees) pack to at most
   a quarter of their plain size. With grain, shrinking the 15 degree one saves at least 5% more.
   None packs to over 2% more than README.md's table says.
-- Under random tiles of 32, 48 and 64 dots, with shades of 0.1 and 0.9, checks of 50, 100 and 200 pack
-  to at most a quarter of their plain size, and discs 150 wide and 200 apart to at most half. Checks
-  of 200 under the tile of 64 do so too when they fill 96 million dots, or lie on that many blank ones.
+- Under random tiles of 32, 48 and 64 dots, with shades of 0.1 and 0.9, checks of 50, 100 and 200
+  pack to at most a quarter of their plain size, and discs 150 wide and 200 apart to at most half.
+  Checks of 200 under the tile of 64 do so too when they fill 96 million dots, or lie on that many
+  blank ones.
 - On 96 million dots, `shrink` takes at most three times as long as with `--plain`, and `unpack` at
   most twice as long as for a plain file.
 - Tiles start at the top left, and those at the right and bottom edges may be cut short.
@@ -53,10 +54,11 @@ Rules 1 to 4 hold for both kinds of file.
 - In the blurred view, everything beyond the pattern's edges counts as a gap, and only the
   spots inside them are compared.
 - If nudging doesn't save at least a byte, no dot moves.
-- Each output is replaced whole or not at all, and the preview before the packed file. The disk needs
-  room for both new files beside the old ones.
-- If one of `shrink`'s outputs is a pipe or a device, it gets its bytes once the other is on the disk,
-  and before that's replaced. If its reader has gone, `shrink` exits with 3, even for standard output.
+- Each output is replaced whole or not at all, and the preview before the packed file. The disk
+  needs room for both new files beside the old ones.
+- If one of `shrink`'s outputs is a pipe or a device, it gets its bytes once the other is on the
+  disk, and before that's replaced. If its reader has gone, `shrink` exits with 3, even for standard
+  output.
 - An output that I leave out is named after another file, in that one's folder, with a new ending:
   the packed file after the pattern (`.dbp`), the preview after the packed file (`.png`), and
   `unpack`'s result after the packed file (`.pbm`). It holds the same bytes as if I had named it.
@@ -70,8 +72,8 @@ Rules 1 to 4 hold for both kinds of file.
   one. A folder there is a bad output, and a bad input is reported before either.
 - A preview has to start exactly as ours do, up to the end of its palette, apart from its height. So
   one that's damaged there, or that an editor has saved in another layout, is kept.
-- `unpack` replaces nothing under a name that it makes. If that file already holds exactly the result,
-  it succeeds, and otherwise it exits with 2 and asks for `--out`.
+- `unpack` replaces nothing under a name that it makes. If that file already holds exactly the
+  result, it succeeds, and otherwise it exits with 2 and asks for `--out`.
 - The report always goes to standard error, even if an output goes there too.
 - The two outputs can't be one file. That's refused before anything is written, unless only the disk
   makes two new names one, as by ignoring case. Then it's refused after the preview is written.

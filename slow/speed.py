@@ -1,5 +1,5 @@
 #!/usr/bin/env python3
-"""Times 96 million dots with and without --plain. It needs a quiet machine, and about three minutes.
+"""Times 96 million dots with and without --plain. It needs a quiet machine, and three minutes.
 
     stet build && cd tmp && PROGRAM=./main python3 ../slow/speed.py
 """

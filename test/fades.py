@@ -1,4 +1,4 @@
-"""Helpers for the scripts: fades and bold shapes of 1000 by 1400 dots, under thresholds that repeat."""
+"""Helpers for the scripts: fades and shapes of 1000 by 1400 dots, under thresholds that repeat."""
 import math
 import random
 
