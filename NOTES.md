@@ -22,62 +22,53 @@ None.
 Rules 1 to 4 hold for both kinds of file.
 
 ## Other rules
-- Lettering is marked by an optional mask. Any that isn't marked is treated like other dots.
-- Runs count along rows and columns, and not diagonals. `--max-run` has no default.
-- A run that was already too long may stay, shrink or be split, and never grows. The report doesn't
-  warn of it.
+
+### Inputs
 - A side may be up to 2,147,483,647 dots, and there's no other limit on size.
-- `pack` and `shrink` find a pattern's repeat by themselves, under a fade or bold shapes, wherever
-  those lie in a blank pattern. It may be slanted, needn't be a whole number of dots, and may reach
-  64 dots across and 64 down. `shrink` also nudges dots toward it.
-- A pattern has one repeat, for all of it. One that seems to save less than 3% on a sample of the
-  dots isn't tried, so noise and error diffusion usually stay plain.
-- A file that uses a repeat starts with `DBP2`, and a plain one with `DBP1`. `unpack` reads both.
-- `--plain` writes exactly the file and preview that the program did before it knew of repeats, and
-  is no slower. Any plain file is the very one that `--plain` writes.
-- Between files of equal size, one with no dot moved wins, and after that a plain one.
-- The preview and the report describe the file that's written. The report's last line says how much
-  smaller that is than `shrink --plain`'s, or `none` if it's plain.
-- The fades in test/fades.py (Bayer, a random tile, and screens at 15 and 45 degrees) pack to at most
-  a quarter of their plain size. With grain, shrinking the 15 degree one saves at least 5% more.
-  None packs to over 2% more than README.md's table says.
+- A PBM file holds one picture. Anything after it but white space, or a comment in P1, is refused.
+- A P4 header ends in exactly one white space character, so not in CR LF. If the first byte of dots
+  looks like a blank, white space after the last is refused too, since the file could mean either.
+- An option that's given twice is refused, so several protected areas go in one mask.
+
+### Nudging
+- Tiles start at the top left, and those at the right and bottom edges may be cut short.
+- One swap moves a burn to one of the eight dots around it. Several may take it anywhere in its
+  tile, except that no burn leaves its block of 128 by 128 dots.
+- A swap never makes a run of more than 31 burns, even if the fabric limit is higher. A run that was
+  already too long may stay, shrink or be split, and the report doesn't warn of it.
+- In the blurred view, everything beyond the pattern's edges counts as a gap, and only the spots
+  inside them are compared.
+
+### Repeats
+- A pattern has one repeat, for all of it, which is found wherever the artwork lies in a blank
+  pattern. It may be slanted, needn't be a whole number of dots, and may reach 64 dots across and 64
+  down.
+- A repeat that seems to save less than 3% on a sample of the dots isn't tried, so noise usually
+  stays plain. Error diffusion often saves more: 31 of my 60 such patterns pack with a repeat.
+- The fades in README.md's table pack to at most a quarter of their plain size, and to at most 2%
+  over 1,355 bytes (Bayer), 11,300 (random tile), 3,620 (15 degrees) and 2,887 (45 degrees). With
+  grain, shrinking the 15 degree one saves at least 5% more.
 - Under random tiles of 32, 48 and 64 dots, with shades of 0.1 and 0.9, checks of 50, 100 and 200
   pack to at most a quarter of their plain size, and discs 150 wide and 200 apart to at most half.
   Checks of 200 under the tile of 64 do so too when they fill 96 million dots, or lie on that many
   blank ones.
 - On 96 million dots, `shrink` takes at most three times as long as with `--plain`, and `unpack` at
   most twice as long as for a plain file.
-- Tiles start at the top left, and those at the right and bottom edges may be cut short.
-- One swap moves a burn to one of the eight dots around it. Several may take it anywhere in its
-  tile, except that no burn leaves its block of 128 by 128 dots.
-- A swap never makes a run of more than 31 burns, even if the fabric limit is higher.
-- In the blurred view, everything beyond the pattern's edges counts as a gap, and only the
-  spots inside them are compared.
-- If nudging doesn't save at least a byte, no dot moves.
+
+### Names
+- The ending starts at the last full stop in the file's own name, unless that starts the name.
+- Nothing is named after a folder, which is a bad input or output as usual.
+- No output can be an input or the other output, whoever named it. That's refused before anything is
+  written, unless only the disk makes two new names one, as by ignoring case. Then it's refused
+  after the preview is written.
+- Under a name that they make, `pack` and `shrink` refuse a file that they can't read, even an empty
+  one. A folder there is a bad output, and a bad input is reported before either.
+- A preview has to start exactly as ours do, up to the end of its palette, apart from its height. So
+  one that's damaged there, or that an editor has saved in another layout, is kept.
+
+### Saving
 - Each output is replaced whole or not at all, and the preview before the packed file. The disk
   needs room for both new files beside the old ones.
 - If one of `shrink`'s outputs is a pipe or a device, it gets its bytes once the other is on the
   disk, and before that's replaced. If its reader has gone, `shrink` exits with 3, even for standard
   output.
-- An output that I leave out is named after another file, in that one's folder, with a new ending:
-  the packed file after the pattern (`.dbp`), the preview after the packed file (`.png`), and
-  `unpack`'s result after the packed file (`.pbm`). It holds the same bytes as if I had named it.
-- The ending starts at the last full stop in the file's own name, unless that starts the name. A name
-  with no ending gets one. A link goes by its own name.
-- Nothing is named after a pipe, a device, a link to either, or anything under /dev, however that
-  folder is spelled. The command exits with 2, names the option that it needs, and writes nothing.
-- Nor is anything named after a folder, which is a bad input or output as usual.
-- A name that's made for me is refused, like one that I gave, if it's an input or the other output.
-- Under a name that they make, `pack` and `shrink` refuse a file that they can't read, even an empty
-  one. A folder there is a bad output, and a bad input is reported before either.
-- A preview has to start exactly as ours do, up to the end of its palette, apart from its height. So
-  one that's damaged there, or that an editor has saved in another layout, is kept.
-- `unpack` replaces nothing under a name that it makes. If that file already holds exactly the
-  result, it succeeds, and otherwise it exits with 2 and asks for `--out`.
-- The report always goes to standard error, even if an output goes there too.
-- The two outputs can't be one file. That's refused before anything is written, unless only the disk
-  makes two new names one, as by ignoring case. Then it's refused after the preview is written.
-- A PBM file holds one picture. Anything after it but white space, or a comment in P1, is refused.
-- A P4 header ends in exactly one white space character, so not in CR LF. If the first byte of dots
-  looks like a blank, white space after the last is refused too, since the file could mean either.
-- An option that's given twice is refused, so several protected areas go in one mask.
