@@ -32,6 +32,15 @@ fn refused(exit_code: u8, message: Str) -> CommandResult {
   CommandResult { exit_code, stderr: "denim: {message}\n" }
 }
 
+fn all_files() -> Map<Text, List<u8>> { main_host().edit_disk(disk => copy disk.files) }
+
+// A command that's refused has to leave every file as it was, and make none.
+fn expect_refusal(command: Str, exit_code: u8, message: Str) {
+  before = all_files()
+  expect run_command(command) == refused(exit_code, message)
+  expect all_files() == before
+}
+
 test "pack and unpack give back the same dots" with scenarios {
   with_tool(() => {
     expect run_command("pack in.pbm -o in.dbp") == CommandResult {}
@@ -90,11 +99,21 @@ test "an input that's missing or wrong is refused, and nothing is written" with 
   })
 }
 
+test "a P4 file whose header ends in CR LF is refused" with scenarios {
+  with_tool(() => {
+    write_file("hem.pbm", "P4\r\n8 3\r\nAB ")
+    expect_refusal(
+      "pack hem.pbm",
+      1,
+      "hem.pbm: its dots could start in two places, since its header may end in extra blanks",
+    )
+  })
+}
+
 test "an output can't overwrite the input" with scenarios {
   with_tool(() => {
-    expect run_command("{each("pack", "unpack")} in.pbm -o ./in.pbm")
-      == refused(2, "writing ./in.pbm would overwrite in.pbm")
-    expect read_file("in.pbm") == small_pattern
+    command = "{each("pack", "unpack")} in.pbm -o ./in.pbm"
+    expect_refusal(command, 2, "writing ./in.pbm would overwrite in.pbm")
   })
 }
 
@@ -181,6 +200,52 @@ test "shrink writes a smaller file that keeps the limits it's given" with scenar
   })
 }
 
+const jeans: [u8] = embed "patterns/jeans.pbm"
+const lettering: [u8] = embed "patterns/lettering.pbm"
+const screen: [u8] = embed "patterns/screen.pbm"
+
+test "the whole report, for a fade with lettering" with scenarios {
+  with_tool(() => {
+    write_file("jeans.pbm", jeans)
+    write_file("lettering.pbm", lettering)
+    ran = run_command("shrink jeans.pbm --protect lettering.pbm --max-run 3")
+    expect ran.exit_code == 0 and ran.stdout == ""
+    expect ran.stderr == """
+      pattern    48 x 40 dots, 454 burned
+      protected  256 dots
+      moved      62 burns
+      fading     changed by at most 4.8%
+      lossless   228 bytes
+      packed     194 bytes
+      saved      34 bytes (14.9%)
+      repeat     none
+
+      """
+
+    message = "--out is needed, since jeans.pbm exists and may be an original"
+    expect_refusal("unpack jeans.dbp", 2, message)
+  })
+}
+
+test "the whole report, for a screen that's nudged toward its repeat" with scenarios {
+  with_tool(() => {
+    write_file("screen.pbm", screen)
+    ran = run_command("shrink screen.pbm --max-run 4 --tile 7 --tolerance 8 --passes 5")
+    expect ran.exit_code == 0 and ran.stdout == ""
+    expect ran.stderr == """
+      pattern    140 x 136 dots, 5,142 burned
+      protected  0 dots
+      moved      278 burns
+      fading     changed by at most 4.7%
+      lossless   874 bytes
+      packed     787 bytes
+      saved      87 bytes (10.0%)
+      repeat     582 bytes smaller than plain
+
+      """
+  })
+}
+
 test "shrink --plain measures against the plain lossless version" with scenarios {
   with_tool(() => {
     write_file("tile.pbm", tile_file())
@@ -222,9 +287,10 @@ test "a single dot has no repeat" with scenarios {
 
 test "shrink refuses a mask of another size" with scenarios {
   with_tool(() => {
-    write_file("mask.pbm", "P1 1 1 0")
-    expect run_command("shrink in.pbm --max-run 4 --protect mask.pbm -o out --preview p")
-      == refused(1, "mask.pbm: it's 1 x 1, but the pattern is 8 x 2")
+    (mask, size) = each(("P1 1 1 0", "1 x 1"), ("P1 2 8 10 10 10 10 10 10 10 10", "2 x 8"))
+    write_file("mask.pbm", mask)
+    command = "shrink in.pbm --max-run 4 --protect mask.pbm {each("-o out --preview p", "")}"
+    expect_refusal(command, 1, "mask.pbm: it's {size}, but the pattern is 8 x 2")
   })
 }
 
@@ -233,9 +299,8 @@ test "a second mask can't silently replace the first" with scenarios {
     write_file("logo.pbm", "P1 8 2 11111111 11111111")
     write_file("label.pbm", "P1 8 2 00000000 00000000")
     masks = "--protect logo.pbm --protect label.pbm"
-    expect run_command("shrink in.pbm --max-run 4 {masks} -o out --preview p")
-      == refused(2, "--protect was given twice (see --help)")
-    expect read_file_bytes("out") is none
+    command = "shrink in.pbm --max-run 4 {masks} {each("-o out --preview p", "")}"
+    expect_refusal(command, 2, "--protect was given twice (see --help)")
   })
 }
 
@@ -315,8 +380,8 @@ test "nothing is named after standard input or output" with scenarios {
     command = each("pack", "unpack", "shrink --max-run 4", "shrink --max-run 4 --preview p")
     expect run_command("{command} /dev/stdin", input: small_pattern)
       == refused(2, "--out is needed, since /dev/stdin has no name to follow")
-    expect run_command("shrink in.pbm --max-run 4 -o /dev/stdout")
-      == refused(2, "--preview is needed, since /dev/stdout has no name to follow")
+    message = "--preview is needed, since /dev/stdout has no name to follow"
+    expect_refusal("shrink in.pbm --max-run 4 -o /dev/stdout", 2, message)
     expect read_file_bytes("p") is none and read_file_bytes("in.png") is none
   })
 }
@@ -508,8 +573,6 @@ fn is_ours(file: [u8]) -> Bool {
     and file.be32(29) == crc.crc32(0, file[12..29])
     and (file[..16], file[24..29], file[33..813]) == (ours[..16], ours[24..29], ours[33..813])
 }
-
-fn all_files() -> Map<Text, List<u8>> { main_host().edit_disk(disk => copy disk.files) }
 
 table Naming   | command: Str                                 | out: Bool       | picture: Bool {
   pack_made    | "pack in.pbm"                                | true            | false
