@@ -44,8 +44,9 @@ ShrinkOptions is cli.Cli { out as "-o --out" }
 PackOptions is cli.Cli { out as "-o --out" }
 Output is cli.Cli { out as "-o --out" }
 
-// Each case holds the message for the user.
-type Failure = bad_input(Text) | bad_usage(Text) | write_failed(Text)
+// Each case holds the message for the user. What goes wrong with an input becomes a `bad_input` on
+// the spot, so an io.Error that reaches `main` is about an output.
+type Failure = bad_input(Text) | bad_usage(Text)
 
 // The outputs that may replace an earlier one of their kind, under a name that was made for them.
 table Kind     | option: Str | noun: Str {
@@ -113,9 +114,9 @@ fn main() -> u8 {
 
   run(command) catch failure {
     return match failure {
-      :bad_input(message) => report_error(1, message)
-      :bad_usage(message) => report_error(2, message)
-      :write_failed(message) => report_error(3, message)
+      Failure(:bad_input(message)) => report_error(1, message)
+      Failure(:bad_usage(message)) => report_error(2, message)
+      io.Error(e) => report_error(3, e.unquoted())
     }
   }
 
@@ -133,7 +134,7 @@ fn report_error(exit_code: u8, message: Str) -> u8 {
   io.report(exit_code, "denim: {system.unquoted_line(message)}")
 }
 
-fn run(command: Command) fails Failure {
+fn run(command: Command) fails Failure | io.Error {
   claim run_shrink.calls.size + run_pack.calls.size + run_unpack.calls.size <= 1
 
   // Each command gets just the files and options that the user gave, and has to finish.
@@ -151,7 +152,7 @@ fn run(command: Command) fails Failure {
   }
 }
 
-fn run_pack(input: cli.File, options: PackOptions) fails Failure {
+fn run_pack(input: cli.File, options: PackOptions) fails Failure | io.Error {
   // This needs no check as it runs, since `pack` is proved to unpack to its pattern.
   claim before write(_, contents) {
     any read_pattern(from) returned original {
@@ -171,7 +172,7 @@ fn run_pack(input: cli.File, options: PackOptions) fails Failure {
   write(out, contents)
 }
 
-fn run_unpack(input: cli.File, given: cli.File?) fails Failure {
+fn run_unpack(input: cli.File, given: cli.File?) fails Failure | io.Error {
   claim before write(_, contents) {
     any read_packed(from) returned unpacked {
       identical(from, input) and pbm.parse(contents) == unpacked
@@ -202,7 +203,7 @@ fn run_unpack(input: cli.File, given: cli.File?) fails Failure {
   if given is none and is_file(out) { check_holds(out, contents) } else { write(out, contents) }
 }
 
-fn run_shrink(input: cli.File, options: ShrinkOptions) fails Failure {
+fn run_shrink(input: cli.File, options: ShrinkOptions) fails Failure | io.Error {
   claim never uses files except [files.read, write_both]
 
   // The packed file keeps the user's limits.
@@ -259,10 +260,7 @@ fn run_shrink(input: cli.File, options: ShrinkOptions) fails Failure {
   claim if succeeds { write_both returned _ }
 
   out = name_after_input(options.out, input, "dbp")
-  picture = name_output("--preview", options.preview, out, "png") catch io.Error(e) {
-    fail :write_failed(e.unquoted())
-  }
-
+  picture = name_output("--preview", options.preview, out, "png")
   check_outputs_differ(picture, out)
   check_distinct(out, input)
   check_distinct(picture, input)
@@ -330,22 +328,20 @@ fn is_under_dev(file: Setting) -> Bool {
 fn path_of(file: Setting) -> Path { "{file}" }
 
 // Refuses an output that would overwrite an input. A missing input is left for `read` to report.
-fn check_distinct(output: Setting, input: cli.File) fails Failure {
+fn check_distinct(output: Setting, input: cli.File) fails Failure | io.Error {
   claim if succeeds {
     io.is_same_file(path_of(output), input.path()) returned false
   }
 
   // The input is looked up first, so that any failure after that is the output's.
-  _ = io.stat(input.path()) catch e { fail :bad_input(e.unquoted()) }
-  is_same = io.is_same_file(path_of(output), input.path()) catch e {
-    fail :write_failed(e.unquoted())
+  _ = io.stat(input.path()) catch e { fail Failure.bad_input(e.unquoted()) }
+  if io.is_same_file(path_of(output), input.path()) {
+    fail would_overwrite(output, input.setting())
   }
-
-  if is_same { fail would_overwrite(output, input.setting()) }
 }
 
-fn is_file(output: Setting) -> Bool fails Failure {
-  found = io.stat(path_of(output)) catch e { fail :write_failed(e.unquoted()) }
+fn is_file(output: Setting) -> Bool fails io.Error {
+  found = io.stat(path_of(output))
   found is some(stat) and stat.kind is :file
 }
 
@@ -363,13 +359,13 @@ fn check_holds(file: Setting, contents: [u8]) fails Failure {
 }
 
 // Refuses a made name that has someone else's file under it. Pipes and devices aren't opened.
-fn check_replaceable(output: Setting, given: cli.File?, kind: Kind) fails Failure {
+fn check_replaceable(output: Setting, given: cli.File?, kind: Kind) fails Failure | io.Error {
   claim if succeeds { loses_nothing(output, given, kind) }
 
   if given is not none or not is_file(output) { return }
   needed = "{kind.option} is needed, since {output} exists"
-  start = read_start(output) catch _ { fail :bad_usage("{needed} and can't be read") }
-  if not kind.may_replace(start) { fail :bad_usage("{needed} and isn't {kind.noun}") }
+  start = read_start(output) catch _ { fail Failure.bad_usage("{needed} and can't be read") }
+  if not kind.may_replace(start) { fail Failure.bad_usage("{needed} and isn't {kind.noun}") }
 }
 
 fn read_start(file: Setting) -> List<u8> {
@@ -380,12 +376,8 @@ fn read_start(file: Setting) -> List<u8> {
 }
 
 // Refuses two outputs that are one file.
-fn check_outputs_differ(first: Setting, second: Setting) fails Failure {
-  is_same = is_same_place(path_of(first), path_of(second)) catch e {
-    fail :write_failed(e.unquoted())
-  }
-
-  if is_same { fail would_overwrite(first, second) }
+fn check_outputs_differ(first: Setting, second: Setting) fails Failure | io.Error {
+  if is_same_place(path_of(first), path_of(second)) { fail would_overwrite(first, second) }
 }
 
 fn would_overwrite(output: Setting, other: Setting) -> Failure {
@@ -441,7 +433,8 @@ fn read(file: cli.File) -> List<u8> fails Failure {
 }
 
 // Replaces neither file until the other output is on the disk, or has gone into its stream.
-fn write_both(out: Setting, contents: [u8], picture: Setting, drawing: [u8]) fails Failure {
+fn write_both(out: Setting, contents: [u8], picture: Setting, drawing: [u8])
+    fails Failure | io.Error {
   claim never uses files except [files.read, write_now, write_after]
   claim before write_now(file, bytes) {
     identical((file, bytes), (out, contents)) or identical((file, bytes), (picture, drawing))
@@ -474,25 +467,22 @@ fn write_both(out: Setting, contents: [u8], picture: Setting, drawing: [u8]) fai
 }
 
 // A pipe, a device or an open descriptor gets its bytes at once, and can't be replaced.
-fn is_stream(output: Setting) -> Bool fails Failure {
-  {
-    kind = io.stat(path_of(output))?.kind else :file
-    if kind is not :file { return kind is not :folder }
+fn is_stream(output: Setting) -> Bool fails io.Error {
+  kind = io.stat(path_of(output))?.kind else :file
+  if kind is not :file { return kind is not :folder }
 
-    // /dev/stdout and its like may lead to a regular file, and a save doesn't follow a link to one.
-    _ = file_details.resolve_link(path_of(output)) catch io.Error { reason: :denied, .. } {
-      return true
-    }
-
-    is_under_dev(output) and not io.is_within(path_of(output.parent_folder()), "/dev/shm")
-  } catch e {
-    fail :write_failed(e.unquoted())
+  // /dev/stdout and its like may lead to a regular file, and a save doesn't follow a link to one.
+  _ = file_details.resolve_link(path_of(output)) catch io.Error { reason: :denied, .. } {
+    return true
   }
+
+  is_under_dev(output) and not io.is_within(path_of(output.parent_folder()), "/dev/shm")
 }
 
 // Puts the contents on the disk under a hidden name, and only replaces the file if `other`
 // succeeds.
-fn write_after(file: Setting, contents: [u8], other: fn() fails Failure) fails Failure {
+fn write_after(file: Setting, contents: [u8], other: fn() fails Failure | io.Error)
+    fails Failure | io.Error {
   claim never uses files except [
     file_changes.save_by_writer,
     file_changes.Writer.add,
@@ -506,36 +496,30 @@ fn write_after(file: Setting, contents: [u8], other: fn() fails Failure) fails F
     hidden.add(contents)
     hidden.sync()
     other()
-  }) catch io.Error(e) {
-    fail Failure.write_failed(e.unquoted())
-  }
+  })
 }
 
 // If standard output's reader has gone, `write` ends the program, which would leave a hidden file
 // behind. This fails instead.
-fn write_now(file: Setting, contents: [u8]) fails Failure {
+fn write_now(file: Setting, contents: [u8]) fails io.Error {
   claim never uses files except [files.read, write]
   claim before write(name, bytes) { identical(name, file) and bytes == contents }
   claim before io.write_stdout(bytes) { bytes == contents }
   claim if succeeds { write returned _ or io.write_stdout returned _ }
 
-  {
-    is_pipe = (io.stat(path_of(file))?.kind else :file) is :pipe | :socket
-    if is_pipe and io.is_same_file(path_of(file), "/dev/stdout") {
-      io.write_stdout(contents)
-    } else {
-      write(file, contents)
-    }
-  } catch io.Error(e) {
-    fail Failure.write_failed(e.unquoted())
+  is_pipe = (io.stat(path_of(file))?.kind else :file) is :pipe | :socket
+  if is_pipe and io.is_same_file(path_of(file), "/dev/stdout") {
+    io.write_stdout(contents)
+  } else {
+    write(file, contents)
   }
 }
 
 // A file is replaced whole or not at all.
-fn write(file: Setting, contents: [u8]) fails Failure {
+fn write(file: Setting, contents: [u8]) fails io.Error {
   claim never uses files except [io.save_or_print]
   claim before io.save_or_print(path, _) { path == path_of(file) }
   claim if succeeds { io.save_or_print returned _ }
 
-  io.save_or_print(path_of(file), add => add(contents)) catch e { fail :write_failed(e.unquoted()) }
+  io.save_or_print(path_of(file), add => add(contents))
 }
