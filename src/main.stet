@@ -17,7 +17,7 @@ import ./shrink
 type Command =
   | shrink(pattern: cli.File, ShrinkOptions)  // nudge a pattern's dots, and pack it
   | pack(pattern: cli.File, PackOptions)      // pack a pattern exactly as it is
-  | unpack(packed: cli.File, Output)          // turn a packed pattern back into a PBM file
+  | unpack(packed: cli.File, UnpackOptions)   // turn a packed pattern back into a PBM file
 
 data ShrinkOptions {
   out: cli.File?,          // where to write the packed pattern (default: PATTERN, ending .dbp)
@@ -35,14 +35,14 @@ data PackOptions {
   plain: Bool,     // use no repeat, for a laser that only loads plain files
 }
 
-data Output {
+data UnpackOptions {
   out: cli.File?,  // where to write the result (default: PACKED, ending .pbm, unless that's taken)
 }
 
 Command is cli.Cli
 ShrinkOptions is cli.Cli { out as "-o --out" }
 PackOptions is cli.Cli { out as "-o --out" }
-Output is cli.Cli { out as "-o --out" }
+UnpackOptions is cli.Cli { out as "-o --out" }
 
 // Each case holds the message for the user. What goes wrong with an input becomes a `bad_input` on
 // the spot, so an io.Error that reaches `main` is about an output.
@@ -64,12 +64,12 @@ fn Kind.may_replace(self, start: [u8]) -> Bool {
   }
 }
 
-// Inputs are never overwritten. Files change only through `write` and `write_both`, and after the
-// last read. Only the commands listed here touch files, and each claims `differs_from_inputs` of
-// what it writes.
-claim never uses files except [files.read, write, write_both]
+// Inputs are never overwritten. Files change only through `save_alone` and `save_together`, and
+// after the last read. Only the commands listed here touch files, and each claims
+// `differs_from_inputs` of what it writes.
+claim never uses files except [files.read, save_alone, save_together]
 claim never uses files except [run_shrink, run_pack, run_unpack]
-claim before io.read(_, _) { not write called and not write_both called }
+claim before io.read(_, _) { not save_alone called and not save_together called }
 
 spec fn differs_from_inputs(output: Setting) -> Bool {
   every io.read(input, _) returned _ { io.is_same_file(path_of(output), input) returned false }
@@ -140,7 +140,7 @@ fn run(command: Command) fails Failure | io.Error {
   // Each command gets just the files and options that the user gave, and has to finish.
   claim before run_shrink(input, options) { identical(command, :shrink(input, options)) }
   claim before run_pack(input, options) { identical(command, :pack(input, options)) }
-  claim before run_unpack(input, out) { identical(command, :unpack(input, Output { out })) }
+  claim before run_unpack(input, options) { identical(command, :unpack(input, options)) }
   claim if succeeds {
     run_shrink returned _ or run_pack returned _ or run_unpack returned _
   }
@@ -148,66 +148,71 @@ fn run(command: Command) fails Failure | io.Error {
   match command {
     :shrink(input, options) => run_shrink(input, options)
     :pack(input, options) => run_pack(input, options)
-    :unpack(input, output) => run_unpack(input, output.out)
+    :unpack(input, options) => run_unpack(input, options)
   }
 }
 
 fn run_pack(input: cli.File, options: PackOptions) fails Failure | io.Error {
   // This needs no check as it runs, since `pack` is proved to unpack to its pattern.
-  claim before write(_, contents) {
+  claim before save_alone(_, contents) {
     any read_pattern(from) returned original {
       identical(from, input) and contents == packed.pack(original, options.plain)
     }
   }
 
-  claim before write(output, _) { differs_from_inputs(output) }
-  claim before write(output, _) { is_named(output, options.out, input.setting(), "dbp") }
-  claim before write(output, _) { loses_nothing(output, options.out, :packed_file) }
-  claim if succeeds { write returned _ }
+  claim before save_alone(output, _) { differs_from_inputs(output) }
+  claim before save_alone(output, _) { is_named(output, options.out, input.setting(), "dbp") }
+  claim before save_alone(output, _) { loses_nothing(output, options.out, :packed_file) }
+  claim if succeeds { save_alone returned _ }
 
   out = name_after_input(options.out, input, "dbp")
   check_distinct(out, input)
   contents = packed.pack(read_pattern(input), options.plain)
   check_replaceable(out, options.out, :packed_file)
-  write(out, contents)
+  save_alone(out, contents)
 }
 
-fn run_unpack(input: cli.File, given: cli.File?) fails Failure | io.Error {
-  claim before write(_, contents) {
+fn run_unpack(input: cli.File, options: UnpackOptions) fails Failure | io.Error {
+  claim before save_alone(_, contents) {
     any read_packed(from) returned unpacked {
       identical(from, input) and pbm.parse(contents) == unpacked
     }
   }
 
   claim before check_holds(output, contents) {
-    is_named(output, given, input.setting(), "pbm") and any read_packed(from) returned unpacked {
-      identical(from, input) and pbm.parse(contents) == unpacked
-    }
+    is_named(output, options.out, input.setting(), "pbm")
+      and any read_packed(from) returned unpacked {
+        identical(from, input) and pbm.parse(contents) == unpacked
+      }
   }
 
-  claim before write(output, _) { differs_from_inputs(output) }
-  claim before write(output, _) { is_named(output, given, input.setting(), "pbm") }
+  claim before save_alone(output, _) { differs_from_inputs(output) }
+  claim before save_alone(output, _) { is_named(output, options.out, input.setting(), "pbm") }
 
   // Only a name that the user gave is written without finding that no file has it.
-  claim before write(output, _) { given is not none or has_no_file(output) }
+  claim before save_alone(output, _) { options.out is not none or has_no_file(output) }
 
   claim if succeeds {
-    write returned _ or (given is none and check_holds returned _)
+    save_alone returned _ or (options.out is none and check_holds returned _)
   }
 
-  out = name_after_input(given, input, "pbm")
+  out = name_after_input(options.out, input, "pbm")
   check_distinct(out, input)
   contents = pbm.format(read_packed(input))
 
   // jeans.dbp leads back to jeans.pbm, which may be the original that it was shrunk from.
-  if given is none and is_file(out) { check_holds(out, contents) } else { write(out, contents) }
+  if options.out is none and is_file(out) {
+    check_holds(out, contents)
+  } else {
+    save_alone(out, contents)
+  }
 }
 
 fn run_shrink(input: cli.File, options: ShrinkOptions) fails Failure | io.Error {
-  claim never uses files except [files.read, write_both]
+  claim never uses files except [files.read, save_together]
 
   // The packed file keeps the user's limits.
-  claim before write_both(_, contents, _, _) {
+  claim before save_together(_, contents, _, _) {
     any read_pattern(from) returned original {
       any read_mask(named, _) returned mask {
         identical(from, input)
@@ -225,7 +230,7 @@ fn run_shrink(input: cli.File, options: ShrinkOptions) fails Failure | io.Error 
   }
 
   // It's no larger than the file that --plain gives, and it's that very file if it's plain.
-  claim before write_both(_, contents, _, _) {
+  claim before save_together(_, contents, _, _) {
     any read_pattern(_) returned original {
       any read_mask(_, _) returned mask {
         plain = shrink.plain_file(
@@ -243,30 +248,30 @@ fn run_shrink(input: cli.File, options: ShrinkOptions) fails Failure | io.Error 
     }
   }
 
-  claim before write_both(packed_name, _, preview_name, _) {
+  claim before save_together(packed_name, _, preview_name, _) {
     differs_from_inputs(packed_name) and differs_from_inputs(preview_name)
   }
 
-  claim before write_both(packed_name, _, preview_name, _) {
+  claim before save_together(packed_name, _, preview_name, _) {
     is_named(packed_name, options.out, input.setting(), "dbp")
       and is_named(preview_name, options.preview, packed_name, "png")
   }
 
-  claim before write_both(packed_name, _, preview_name, _) {
+  claim before save_together(packed_name, _, preview_name, _) {
     loses_nothing(packed_name, options.out, :packed_file)
       and loses_nothing(preview_name, options.preview, :preview_file)
   }
 
-  claim if succeeds { write_both returned _ }
+  claim if succeeds { save_together returned _ }
 
-  out = name_after_input(options.out, input, "dbp")
-  picture = name_output("--preview", options.preview, out, "png")
-  check_outputs_differ(picture, out)
-  check_distinct(out, input)
-  check_distinct(picture, input)
+  packed_name = name_after_input(options.out, input, "dbp")
+  preview_name = name_output("--preview", options.preview, packed_name, "png")
+  check_outputs_differ(preview_name, packed_name)
+  check_distinct(packed_name, input)
+  check_distinct(preview_name, input)
   if options.protect is some(file) {
-    check_distinct(out, file)
-    check_distinct(picture, file)
+    check_distinct(packed_name, file)
+    check_distinct(preview_name, file)
   }
 
   original = read_pattern(input)
@@ -274,13 +279,13 @@ fn run_shrink(input: cli.File, options: ShrinkOptions) fails Failure | io.Error 
   limits = Limits { tile: options.tile, max_run: options.max_run, tolerance: options.tolerance }
 
   // The search is slow, so a refusal comes before it, but a file could also turn up meanwhile.
-  check_replaceable(out, options.out, :packed_file)
-  check_replaceable(picture, options.preview, :preview_file)
+  check_replaceable(packed_name, options.out, :packed_file)
+  check_replaceable(preview_name, options.preview, :preview_file)
   shrunk = shrink.shrink(original, mask, limits, options.passes, options.plain)
   drawing = preview.draw(original, shrunk.pattern)
-  check_replaceable(out, options.out, :packed_file)
-  check_replaceable(picture, options.preview, :preview_file)
-  write_both(out, shrunk.file, picture, drawing)
+  check_replaceable(packed_name, options.out, :packed_file)
+  check_replaceable(preview_name, options.preview, :preview_file)
+  save_together(packed_name, shrunk.file, preview_name, drawing)
 
   // Either file may be standard output, so the report stays out of it.
   io.print_error(report.describe(original, mask, shrunk))
@@ -433,36 +438,41 @@ fn read(file: cli.File) -> List<u8> fails Failure {
 }
 
 // Replaces neither file until the other output is on the disk, or has gone into its stream.
-fn write_both(out: Setting, contents: [u8], picture: Setting, drawing: [u8])
+fn save_together(packed_name: Setting, contents: [u8], preview_name: Setting, drawing: [u8])
     fails Failure | io.Error {
-  claim never uses files except [files.read, write_now, write_after]
-  claim before write_now(file, bytes) {
-    identical((file, bytes), (out, contents)) or identical((file, bytes), (picture, drawing))
+  claim never uses files except [files.read, save_without_sigpipe, stage_then_replace]
+  claim before save_without_sigpipe(file, bytes) {
+    identical((file, bytes), (packed_name, contents))
+      or identical((file, bytes), (preview_name, drawing))
   }
 
-  claim before write_after(file, bytes, _) {
-    identical((file, bytes), (out, contents)) or identical((file, bytes), (picture, drawing))
+  claim before stage_then_replace(file, bytes, _) {
+    identical((file, bytes), (packed_name, contents))
+      or identical((file, bytes), (preview_name, drawing))
   }
 
-  claim if succeeds { write_now(out) returned _ or write_after(out) returned _ }
   claim if succeeds {
-    write_now(picture) returned _ or write_after(picture) returned _
+    save_without_sigpipe(packed_name) returned _ or stage_then_replace(packed_name) returned _
   }
 
-  if not is_stream(out) {
+  claim if succeeds {
+    save_without_sigpipe(preview_name) returned _ or stage_then_replace(preview_name) returned _
+  }
+
+  if not is_stream(packed_name) {
     // The packed file is replaced last, so a run that stops between the two leaves nothing new to
     // burn.
-    write_after(out, contents, () => {
-      write_now(picture, drawing)
+    stage_then_replace(packed_name, contents, () => {
+      save_without_sigpipe(preview_name, drawing)
 
       // Two new names may only now prove to be one file, as on a disk that ignores case.
-      check_outputs_differ(out, picture)
+      check_outputs_differ(packed_name, preview_name)
     })
-  } else if not is_stream(picture) {
-    write_after(picture, drawing, () => write_now(out, contents))
+  } else if not is_stream(preview_name) {
+    stage_then_replace(preview_name, drawing, () => save_without_sigpipe(packed_name, contents))
   } else {
-    write_now(picture, drawing)
-    write_now(out, contents)
+    save_without_sigpipe(preview_name, drawing)
+    save_without_sigpipe(packed_name, contents)
   }
 }
 
@@ -479,44 +489,44 @@ fn is_stream(output: Setting) -> Bool fails io.Error {
   is_under_dev(output) and not io.is_within(path_of(output.parent_folder()), "/dev/shm")
 }
 
-// Puts the contents on the disk under a hidden name, and only replaces the file if `other`
-// succeeds.
-fn write_after(file: Setting, contents: [u8], other: fn() fails Failure | io.Error)
+// Puts the contents on the disk under a hidden name, then calls `between`, and only replaces the
+// file if that succeeds.
+fn stage_then_replace(file: Setting, contents: [u8], between: fn() fails Failure | io.Error)
     fails Failure | io.Error {
   claim never uses files except [
     file_changes.save_by_writer,
     file_changes.Writer.add,
     file_changes.Writer.sync,
-    other,
+    between,
   ]
-  claim before file_changes.save_by_writer(path, _, _) { path == path_of(file) } except [other]
+  claim before file_changes.save_by_writer(path, _, _) { path == path_of(file) } except [between]
   claim if succeeds { file_changes.save_by_writer returned _ }
 
   file_changes.save_by_writer(path_of(file), (edit hidden) => {
     hidden.add(contents)
     hidden.sync()
-    other()
+    between()
   })
 }
 
-// If standard output's reader has gone, `write` ends the program, which would leave a hidden file
-// behind. This fails instead.
-fn write_now(file: Setting, contents: [u8]) fails io.Error {
-  claim never uses files except [files.read, write]
-  claim before write(name, bytes) { identical(name, file) and bytes == contents }
+// If standard output's reader has gone, `save_alone` ends the program by SIGPIPE, which would leave
+// a staged file behind. This fails instead.
+fn save_without_sigpipe(file: Setting, contents: [u8]) fails io.Error {
+  claim never uses files except [files.read, save_alone]
+  claim before save_alone(name, bytes) { identical(name, file) and bytes == contents }
   claim before io.write_stdout(bytes) { bytes == contents }
-  claim if succeeds { write returned _ or io.write_stdout returned _ }
+  claim if succeeds { save_alone returned _ or io.write_stdout returned _ }
 
   is_pipe = (io.stat(path_of(file))?.kind else :file) is :pipe | :socket
   if is_pipe and io.is_same_file(path_of(file), "/dev/stdout") {
     io.write_stdout(contents)
   } else {
-    write(file, contents)
+    save_alone(file, contents)
   }
 }
 
-// A file is replaced whole or not at all.
-fn write(file: Setting, contents: [u8]) fails io.Error {
+// Saves a command's only output. A file is replaced whole or not at all.
+fn save_alone(file: Setting, contents: [u8]) fails io.Error {
   claim never uses files except [io.save_or_print]
   claim before io.save_or_print(path, _) { path == path_of(file) }
   claim if succeeds { io.save_or_print returned _ }
