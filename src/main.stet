@@ -49,15 +49,15 @@ UnpackOptions is cli.Cli { out as "-o --out" }
 type Failure = bad_input(Text) | bad_usage(Text)
 
 // The outputs that may replace an earlier one of their kind, under a name that was made for them.
-table Kind     | option: Str | noun: Str {
-  packed_file  | "--out"     | "a packed pattern"
-  preview_file | "--preview" | "a preview"
+table OutputKind | option: Str | noun: Str {
+  packed_file    | "--out"     | "a packed pattern"
+  preview_file   | "--preview" | "a preview"
 }
 
 // This many bytes are enough to tell either kind. A preview's palette ends at 813.
 const start_size = 1024
 
-fn Kind.may_replace(self, start: [u8]) -> Bool {
+fn OutputKind.may_replace(self, start: [u8]) -> Bool {
   start.is_empty() or match self {
     :packed_file => packed.starts_as_packed(start)
     :preview_file => preview.starts_as_preview(start)
@@ -76,7 +76,7 @@ spec fn differs_from_inputs(output: Setting) -> Bool {
 }
 
 // The user gave the name, or it has no regular file, or that's empty or starts as this kind does.
-spec fn loses_nothing(output: Setting, given: cli.File?, kind: Kind) -> Bool {
+spec fn loses_nothing(output: Setting, given: cli.File?, kind: OutputKind) -> Bool {
   given is not none or has_no_file(output) or any read_start(file) returned start {
     identical(file, output)
       and (start.size == 0
@@ -201,7 +201,7 @@ fn run_unpack(input: cli.File, options: UnpackOptions) fails Failure | io.Error 
   contents = pbm.format(read_packed(input))
 
   // jeans.dbp leads back to jeans.pbm, which may be the original that it was shrunk from.
-  if options.out is none and is_file(out) {
+  if options.out is none and entry_at(out) is :regular_file {
     check_holds(out, contents)
   } else {
     save_alone(out, contents)
@@ -313,9 +313,9 @@ fn name_output(option: Str, given: cli.File?, source: Setting, ending: Literal) 
   claim if given is not none { succeeds }
 
   if given is some(file) { return file.setting() }
-  kind = io.stat(path_of(source))?.kind else :file
-  if kind is :folder or source.ends_with("/") { fail io.error(path_of(source), :is_folder) }
-  if kind is not :file or is_under_dev(source) {
+  entry = entry_at(source)
+  if entry is :folder or source.ends_with("/") { fail io.error(path_of(source), :is_folder) }
+  if entry is :pipe | :device or is_under_dev(source) {
     fail Failure.bad_usage("{option} is needed, since {source} has no name to follow")
   }
 
@@ -332,6 +332,21 @@ fn is_under_dev(file: Setting) -> Bool {
 
 fn path_of(file: Setting) -> Path { "{file}" }
 
+// What a name leads to, once its links are followed. A socket counts as a pipe.
+type Entry = missing | regular_file | folder | pipe | device
+
+fn entry_at(file: Setting) -> Entry fails io.Error {
+  claim if succeeds and result is not :regular_file { has_no_file(file) }
+
+  stat = io.stat(path_of(file)) else return :missing
+  match stat.kind {
+    :file => :regular_file
+    :folder => :folder
+    :pipe | :socket => :pipe
+    :char_device | :block_device | :link | :unknown => :device
+  }
+}
+
 // Refuses an output that would overwrite an input. A missing input is left for `read` to report.
 fn check_distinct(output: Setting, input: cli.File) fails Failure | io.Error {
   claim if succeeds {
@@ -343,11 +358,6 @@ fn check_distinct(output: Setting, input: cli.File) fails Failure | io.Error {
   if io.is_same_file(path_of(output), input.path()) {
     fail would_overwrite(output, input.setting())
   }
-}
-
-fn is_file(output: Setting) -> Bool fails io.Error {
-  found = io.stat(path_of(output))
-  found is some(stat) and stat.kind is :file
 }
 
 // Refuses a file that mustn't be replaced, unless it already holds what would be written.
@@ -364,10 +374,10 @@ fn check_holds(file: Setting, contents: [u8]) fails Failure {
 }
 
 // Refuses a made name that has someone else's file under it. Pipes and devices aren't opened.
-fn check_replaceable(output: Setting, given: cli.File?, kind: Kind) fails Failure | io.Error {
+fn check_replaceable(output: Setting, given: cli.File?, kind: OutputKind) fails Failure | io.Error {
   claim if succeeds { loses_nothing(output, given, kind) }
 
-  if given is not none or not is_file(output) { return }
+  if given is not none or entry_at(output) is not :regular_file { return }
   needed = "{kind.option} is needed, since {output} exists"
   start = read_start(output) catch _ { fail Failure.bad_usage("{needed} and can't be read") }
   if not kind.may_replace(start) { fail Failure.bad_usage("{needed} and isn't {kind.noun}") }
@@ -459,7 +469,7 @@ fn save_together(packed_name: Setting, contents: [u8], preview_name: Setting, dr
     save_without_sigpipe(preview_name) returned _ or stage_then_replace(preview_name) returned _
   }
 
-  if not is_stream(packed_name) {
+  if can_stage(packed_name) {
     // The packed file is replaced last, so a run that stops between the two leaves nothing new to
     // burn.
     stage_then_replace(packed_name, contents, () => {
@@ -468,7 +478,7 @@ fn save_together(packed_name: Setting, contents: [u8], preview_name: Setting, dr
       // Two new names may only now prove to be one file, as on a disk that ignores case.
       check_outputs_differ(packed_name, preview_name)
     })
-  } else if not is_stream(preview_name) {
+  } else if can_stage(preview_name) {
     stage_then_replace(preview_name, drawing, () => save_without_sigpipe(packed_name, contents))
   } else {
     save_without_sigpipe(preview_name, drawing)
@@ -476,16 +486,30 @@ fn save_together(packed_name: Setting, contents: [u8], preview_name: Setting, dr
   }
 }
 
-// A pipe, a device or an open descriptor gets its bytes at once, and can't be replaced.
-fn is_stream(output: Setting) -> Bool fails io.Error {
-  kind = io.stat(path_of(output))?.kind else :file
-  if kind is not :file { return kind is not :folder }
+// An output that can't wait under a hidden name has to be given its bytes at once.
+fn can_stage(output: Setting) -> Bool fails io.Error {
+  match entry_at(output) {
+    :pipe | :device => false
+    :missing | :regular_file => not is_denied_link(output) and not is_descriptor(output)
 
-  // /dev/stdout and its like may lead to a regular file, and a save doesn't follow a link to one.
+    // Staging refuses a folder, and does so before the other output has been given anything.
+    :folder => true
+  }
+}
+
+// Staging won't follow a link to /dev/stdout or its like, though a direct save does. Neither
+// follows another user's link in a folder such as /tmp, so there it's the direct save that reports
+// it.
+fn is_denied_link(output: Setting) -> Bool fails io.Error {
   _ = file_details.resolve_link(path_of(output)) catch io.Error { reason: :denied, .. } {
     return true
   }
 
+  false
+}
+
+// /dev/stdout and its like may lead to a regular file. Only those in /dev/shm are ordinary ones.
+fn is_descriptor(output: Setting) -> Bool fails io.Error {
   is_under_dev(output) and not io.is_within(path_of(output.parent_folder()), "/dev/shm")
 }
 
@@ -517,8 +541,7 @@ fn save_without_sigpipe(file: Setting, contents: [u8]) fails io.Error {
   claim before io.write_stdout(bytes) { bytes == contents }
   claim if succeeds { save_alone returned _ or io.write_stdout returned _ }
 
-  is_pipe = (io.stat(path_of(file))?.kind else :file) is :pipe | :socket
-  if is_pipe and io.is_same_file(path_of(file), "/dev/stdout") {
+  if entry_at(file) is :pipe and io.is_same_file(path_of(file), "/dev/stdout") {
     io.write_stdout(contents)
   } else {
     save_alone(file, contents)
