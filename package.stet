@@ -5,4 +5,5 @@ limits src/main.stet
   // An output that's named for the user lies beside another file, which may be in any folder. No
   // narrower line can say that, so src/main.stet's claims say which files are written.
   may edit anything
-  only src/main may use files
+  only src/files/ may use files
+  only src/main, src/files/ may use src/files/

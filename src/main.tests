@@ -1,9 +1,11 @@
 // These tests run the real main on a simulated machine.
 import crc
+import file_details
 import server/scenarios {
   CommandResult, check_all_or_nothing, main_host, read_file, read_file_bytes, run_command,
   write_file,
 }
+import ./pattern { Pattern }
 import ./samples { bayer, noise, pattern_by }
 
 const small_pattern = "P1 8 2 01000001 01000010"
