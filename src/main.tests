@@ -1,12 +1,14 @@
-// These tests run the real main on a simulated machine, as those in files/ do with the helpers
-// here.
+// These tests run the real main on a simulated machine. Those in files/ share the helpers here.
 import server/scenarios {
   CommandResult, main_host, read_file, read_file_bytes, run_command, write_file,
 }
 import ./pattern { Pattern }
 import ./samples { bayer, noise, pattern_by }
 
-pub const small_pattern = "P1 8 2 01000001 01000010"
+// These have four burns and six. A P4 file of the first holds its rows as the letters A and B.
+pub const small_pattern = "P1\n8 2\n01000001\n01000010\n"
+pub const small_artwork = "P1\n8 2\n01000011\n01000101\n"
+pub const small_unpacked = "P4\n8 2\nAB"
 
 pub fn with_tool(scene: fn()) {
   scenarios.run(main, autostart: false, files: [("in.pbm", small_pattern)], scene)
@@ -47,7 +49,7 @@ test "pack and unpack give back the same dots" with scenarios {
   with_tool(() => {
     expect run_command("pack in.pbm -o in.dbp") == CommandResult {}
     expect run_command("unpack in.dbp -o out.pbm") == CommandResult {}
-    expect read_file("out.pbm") == "P4\n8 2\nAB"
+    expect read_file("out.pbm") == small_unpacked
   })
 }
 

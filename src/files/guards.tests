@@ -4,7 +4,10 @@ import file_details
 import server/scenarios {
   CommandResult, main_host, read_file, read_file_bytes, run_command, write_file,
 }
-import ../main { all_files, expect_refusal, refused, small_pattern, with_tool, written }
+import ../main {
+  all_files, expect_refusal, refused, small_artwork, small_pattern, small_unpacked, with_tool,
+  written,
+}
 import ../pattern { Pattern }
 import ../pbm
 import ../samples { noise }
@@ -59,8 +62,8 @@ test "on a disk that ignores case, the packed file doesn't replace its preview" 
 
 test "shrink doesn't put its preview over my artwork" with scenarios {
   with_tool(() => {
-    write_file("jeans.pbm", "P1\n8 2\n01000001\n01000010\n")
-    write_file("jeans.png", "P1\n8 2\n01000011\n01000101\n")
+    write_file("jeans.pbm", small_pattern)
+    write_file("jeans.png", small_artwork)
     expect run_command("shrink jeans.pbm --max-run 6")
       == refused(2, "--preview is needed, since jeans.png exists and isn't a preview")
     expect read_file_bytes("jeans.dbp") is none
@@ -76,7 +79,7 @@ test "shrink doesn't put its preview over my artwork" with scenarios {
 
 test "pack doesn't put its file over my notes" with scenarios {
   with_tool(() => {
-    write_file("knee.pbm", "P1\n8 2\n01000001\n01000010\n")
+    write_file("knee.pbm", small_pattern)
     write_file("knee.dbp", "Notes on the knee's wash\n")
     expect run_command("pack knee.pbm")
       == refused(2, "--out is needed, since knee.dbp exists and isn't a packed pattern")
@@ -86,7 +89,7 @@ test "pack doesn't put its file over my notes" with scenarios {
 
 test "a made name may replace a damaged packed file, and an empty file" with scenarios {
   with_tool(() => {
-    write_file("hem.pbm", "P1\n8 2\n01000001\n01000010\n")
+    write_file("hem.pbm", small_pattern)
     write_file("hem.dbp", "DBP2 cut short")
     write_file("hem.png", "")
     ran = run_command("shrink hem.pbm --max-run 6")
@@ -125,7 +128,8 @@ fn Occupant.put_under(self, name: Path) {
   if not @is_readable { file_details.chmod(file, 0o200) }
 }
 
-// The ticket's rule, worded without the program's help.
+// A file may be replaced if it can be read, and is empty or an earlier output of that kind. This is
+// worded without the program's help.
 fn Occupant.may_go(self, ending: Str) -> Bool {
   bytes = @contents()
   is_packed = bytes.starts_with("DBP1") or bytes.starts_with("DBP2")
@@ -141,25 +145,26 @@ fn is_ours(file: [u8]) -> Bool {
     and (file[..16], file[24..29], file[33..813]) == (ours[..16], ours[24..29], ours[33..813])
 }
 
-table Naming   | command: Str                                 | out: Bool       | picture: Bool {
-  pack_made    | "pack in.pbm"                                | true            | false
-  pack_given   | "pack in.pbm -o in.dbp"                      | false           | false
-  both_made    | "shrink in.pbm --max-run 4"                  | true            | true
-  out_made     | "shrink in.pbm --max-run 4 --preview in.png" | true            | false
-  preview_made | "shrink in.pbm --max-run 4 -o in.dbp"        | false           | true
-  both_given   | "shrink in.pbm --max-run 4 -o in.dbp --preview in.png" | false | false
+// Each row says whether the command makes the names in.dbp and in.png, or is given them.
+table Naming   | makes_out: Bool | makes_view: Bool | command: Str {
+  pack_made    | true            | false            | "pack in.pbm"
+  pack_given   | false           | false            | "pack in.pbm -o in.dbp"
+  both_made    | true            | true             | "shrink in.pbm --max-run 4"
+  out_made     | true            | false            | "shrink in.pbm --max-run 4 --preview in.png"
+  preview_made | false           | true             | "shrink in.pbm --max-run 4 -o in.dbp"
+  both_given   | false           | false            | "shrink in.pbm --max-run 4 -o in.dbp --preview in.png"
 }
 
-fn expect_replaced_by_the_rule(naming: Naming, out: Occupant?, picture: Occupant?) {
+fn expect_replaced_by_the_rule(naming: Naming, out: Occupant?, view: Occupant?) {
   with_tool(() => {
     if out is some(file) { file.put_under("in.dbp") }
-    if picture is some(file) { file.put_under("in.png") }
+    if view is some(file) { file.put_under("in.png") }
     before = all_files()
     ran = run_command(naming.command)
-    if naming.out and out is some(file) and not file.may_go("dbp") {
+    if naming.makes_out and out is some(file) and not file.may_go("dbp") {
       expect ran.exit_code == 2 and ran.stderr.contains("--out is needed, since in.dbp ")
       expect all_files() == before
-    } else if naming.picture and picture is some(file) and not file.may_go("png") {
+    } else if naming.makes_view and view is some(file) and not file.may_go("png") {
       expect ran.exit_code == 2 and ran.stderr.contains("--preview is needed, since in.png ")
       expect all_files() == before
     } else {
@@ -171,9 +176,9 @@ fn expect_replaced_by_the_rule(naming: Naming, out: Occupant?, picture: Occupant
 test "under a made name, just an empty file or an earlier output of that kind is replaced" (
   naming: Naming,
   out: Occupant?,
-  picture: Occupant?,
+  view: Occupant?,
 ) with scenarios {
-  expect_replaced_by_the_rule(naming, out, picture)
+  expect_replaced_by_the_rule(naming, out, view)
 }
 
 test "a file has to start as an output does, to the last byte" with scenarios {
@@ -184,8 +189,8 @@ test "a file has to start as an output does, to the last byte" with scenarios {
   )
   basis: Basis = each(:repeat_file, :preview_of(5))
   file = Occupant { basis, change, is_linked: false, is_readable: true }
-  (out, picture) = each<(Occupant?, Occupant?)>((file, none), (none, file))
-  expect_replaced_by_the_rule(:both_made, out, picture)
+  (out, view) = each<(Occupant?, Occupant?)>((file, none), (none, file))
+  expect_replaced_by_the_rule(:both_made, out, view)
 }
 
 // What `unpack` finds under a name that it made
@@ -206,12 +211,13 @@ test "unpacking a shrunk pattern doesn't replace its original, unless I name tha
 
 test "unpack accepts a file under the name that it made only if that's exactly the result"
     with scenarios {
-  result = "P4\n8 2\nAB"
-  existing = each(result, "", "P4\n8 2\nA", "P4\n8 2\nAC", "{result}\n", small_pattern)
+  existing =
+    each(small_unpacked, "", "P4\n8 2\nA", "P4\n8 2\nAC", "{small_unpacked}\n", small_pattern)
   with_tool(() => {
     expect run_command("pack in.pbm -o sent.dbp") == CommandResult {}
     write_file("sent.pbm", existing)
-    expect run_command("unpack sent.dbp").exit_code == if existing == result { 0 } else { 2 }
+    expect run_command("unpack sent.dbp").exit_code
+      == if existing == small_unpacked { 0 } else { 2 }
     expect read_file("sent.pbm") == existing
   })
 }

@@ -1,6 +1,6 @@
 // An output that the user leaves out is named after another file.
 import server/scenarios { CommandResult, read_file, read_file_bytes, run_command, write_file }
-import ../main { expect_refusal, refused, small_pattern, with_tool, written }
+import ../main { expect_refusal, refused, small_pattern, small_unpacked, with_tool, written }
 import ../packed
 import ../pbm
 import ../preview
@@ -8,10 +8,11 @@ import ../samples { noise }
 
 test "pack names its file after the pattern, and replaces an earlier one" with scenarios {
   with_tool(() => {
-    write_file("jeans.pbm", "P1\n8 2\n01000001\n01000010\n")
+    write_file("jeans.pbm", small_pattern)
     if each(false, true) { write_file("jeans.dbp", packed.pack(noise(9, 9, 80, 1))) }
     expect run_command("pack jeans.pbm") == CommandResult {}
-    expect run_command("unpack jeans.dbp -o /dev/stdout") == CommandResult { stdout: "P4\n8 2\nAB" }
+    expect run_command("unpack jeans.dbp -o /dev/stdout")
+      == CommandResult { stdout: small_unpacked }
   })
 }
 
@@ -28,10 +29,10 @@ test "shrink names both files in the pattern's folder" with scenarios {
 
 test "unpack names its result after the packed file" with scenarios {
   with_tool(() => {
-    write_file("week.2/knee.pbm", "P1\n8 2\n01000001\n01000010\n")
+    write_file("week.2/knee.pbm", small_pattern)
     expect run_command("pack week.2/knee.pbm -o week.2/sent") == CommandResult {}
     expect run_command("unpack week.2/sent") == CommandResult {}
-    expect read_file("week.2/sent.pbm") == "P4\n8 2\nAB"
+    expect read_file("week.2/sent.pbm") == small_unpacked
 
     ran = run_command("shrink week.2/sent.pbm --max-run 6 -o out.dbp")
     expect ran.exit_code == 0 and ran.stdout == "" and ran.stderr.contains("8 x 2 dots, 4 burned")
@@ -61,7 +62,7 @@ test "the ending starts at the last full stop in a file's own name, unless that'
 
 test "shrink's files and report are the same whoever names them, and replace earlier ones"
     with scenarios {
-  (options, out, picture) = each(
+  (options, packed_name, preview_name) = each(
     ("", "noise.dbp", "noise.png"),
     ("-o week.2/sent", "week.2/sent", "week.2/sent.png"),
     ("--preview view.png", "noise.dbp", "view.png"),
@@ -69,11 +70,11 @@ test "shrink's files and report are the same whoever names them, and replace ear
   with_tool(() => {
     write_file("noise.pbm", pbm.format(noise(24, 24, 80, 1)))
     earlier = noise(9, 9, 80, 1)
-    write_file(out, packed.pack(earlier))
-    write_file(picture, preview.draw(earlier, earlier))
+    write_file(packed_name, packed.pack(earlier))
+    write_file(preview_name, preview.draw(earlier, earlier))
     named = run_command("shrink noise.pbm --max-run 4 -o out --preview p")
     expect named.exit_code == 0 and run_command("shrink noise.pbm --max-run 4 {options}") == named
-    expect written(out) == written("out") and written(picture) == written("p")
+    expect written(packed_name) == written("out") and written(preview_name) == written("p")
   })
 }
 

@@ -2,7 +2,7 @@
 import server/scenarios {
   check_all_or_nothing, main_host, read_file_bytes, run_command, write_file,
 }
-import ../main { all_files, refused, with_tool, written }
+import ../main { all_files, refused, small_artwork, small_pattern, with_tool, written }
 import ../pbm
 import ../samples { noise }
 
@@ -41,8 +41,8 @@ test "if the preview can't be written, nor is the packed file" with scenarios {
 
 test "if the packed file can't be written, the earlier preview stays" with scenarios {
   with_tool(() => {
-    write_file("seat.pbm", "P1\n8 2\n01000001\n01000010\n")
-    write_file("seat.png", "P1\n8 2\n01000011\n01000101\n")
+    write_file("seat.pbm", small_pattern)
+    write_file("seat.png", small_artwork)
     expect run_command("shrink seat.pbm --max-run 6 -o missing/seat.dbp --preview seat.png")
       == refused(3, "missing/seat.dbp: no such file or folder")
 
@@ -109,27 +109,38 @@ test "wherever the disk fills up, no file changes" with scenarios {
   })
 }
 
+// What a save does to the disk, in order.
+type SaveStep = create | copy_mode | write | sync | rename | sync_folder
+
+// Only a file that replaces another has a mode to copy.
+fn staging_steps(name: Path) -> List<SaveStep> {
+  if io.exists(name) { [:create, :copy_mode, :write, :sync] } else { [:create, :write, :sync] }
+}
+
+// Once the preview is replaced, its folder is synced, and then the packed file takes its place.
+const steps_after_first_rename: List<SaveStep> = [:sync_folder, :sync, :rename, :sync_folder]
+
 fn changes_so_far() -> Int { main_host().edit_disk(disk => disk.changes_tried) }
 
 test "whichever step of saving fails, no file changes until both are on the disk" with scenarios {
   with_two_outputs(() => {
-    // The spare files take as many steps to save, since they replace as many others.
+    var steps = staging_steps("a/out") + staging_steps("b/view")
+    steps.push(:rename)
+
+    // The spare files show that no step is left out, since they replace as many others.
     if io.exists("a/out") { write_file("spare.dbp", "") }
     if io.exists("b/view") { write_file("spare.png", "") }
     start = changes_so_far()
     _ = sizes_of_outputs()
+    expect changes_so_far() - start == steps.size + steps_after_first_rename.size
 
-    // The last four steps come after the first replacement: syncing its folder, syncing the second
-    // file once more, renaming that, and syncing its folder.
-    step = each(0..changes_so_far() - start - 4)
-    main_host().edit_disk(disk => { disk.failing_changes = [step] })
+    failing = each(0..steps.size)
+    main_host().edit_disk(disk => { disk.failing_changes = [failing] })
     before = all_files()
     ran = run_command(shrink_to_both)
 
-    // A save creates a file, copies the mode of any that it replaces, writes and syncs. It carries
-    // on if it can't copy the mode.
-    (has_out, has_view) = (before.has("a/out"), before.has("b/view"))
-    if (has_out and step == 1) or (has_view and step == if has_out { 5 } else { 4 }) {
+    // A save carries on if it can't copy the mode.
+    if steps[failing] is :copy_mode {
       expect ran.exit_code == 0 and written("a/out") == written("spare.dbp")
       expect written("b/view") == written("spare.png")
     } else {
