@@ -1,5 +1,5 @@
 import ./packed
-import ./samples { noise, pattern_by }
+import ./samples { noise, pattern_by, total_cost }
 
 test "a dot that follows the pattern is cheap, and one that breaks it is costly" {
   costs = learn(pattern_by(40, 40, (x, _) => x % 2 == 0))
@@ -16,12 +16,7 @@ test "neighbors that were never seen predict nothing, and dots beyond the edges 
 
 test "the costs add up to roughly the packed size" {
   pattern = noise(300, 300, 20, 1)
-  costs = learn(pattern)
-  var total = 0
-  for y in 0..300 {
-    neighborhood.each_in_row(pattern, y, around => { total += costs.of(around) })
-  }
-
+  total = total_cost(pattern, learn(pattern))
   size = packed.pack(pattern).size
   expect size * 9 / 10 < total / one_bit / 8 < size
 }

@@ -1,11 +1,16 @@
 // Patterns and helpers for the other tests to use.
 import math { tau }
 import random
+import ./costs { Costs }
+import ./neighborhood
 import ./pattern { Pattern, Side }
 import ./repeat { Place, Repeat, is_place, place_count }
 
 // Generated sides stay small, but cross a few bytes.
 pub type SmallSide = Int where 1 <= it <= 27
+
+// Generated limits stay small, so that a small pattern comes up against them.
+pub type Tight = Int where 1 <= it <= 9
 
 pub fn pattern_by(width: Side, height: Side, is_burned: fn(Int, Int) -> Bool) -> Pattern {
   var pattern = Pattern.blank(width, height)
@@ -96,6 +101,21 @@ pub fn plain_darkness(pattern: Pattern, x: Int, y: Int) -> Int {
   for down, row_weight in weights {
     for right, column_weight in weights {
       if pattern.is_burned(x - 4 + right, y - 4 + down) { total += row_weight * column_weight }
+    }
+  }
+
+  total
+}
+
+// Adds up the cost of every dot, with none of the search's shortcuts.
+pub fn total_cost(pattern: Pattern, prices: Costs, repeat: Repeat? = none) -> Int {
+  var total = 0
+  for y in 0..pattern.height {
+    if repeat is some(used) {
+      places = neighborhood.places_with(used)
+      neighborhood.each_in_row_from(pattern, places, y, around => { total += prices.of(around) })
+    } else {
+      neighborhood.each_in_row(pattern, y, around => { total += prices.of(around) })
     }
   }
 

@@ -1,8 +1,8 @@
 import sim
 import tasks
-import ./samples { SmallSide, drawn, noise, pattern_by, plain_darkness, repeat_at, screened, tiled }
-
-type Tight = Int where 1 <= it <= 9
+import ./samples {
+  SmallSide, Tight, drawn, noise, pattern_by, plain_darkness, repeat_at, screened, tiled,
+}
 
 const usual = Limits { tile: 8, max_run: 6, tolerance: 5 }
 

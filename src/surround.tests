@@ -1,16 +1,6 @@
-import ./samples { any_repeat, noise }
+import ./samples { any_repeat, noise, total_cost }
 
 const steps: List<(Int, Int)> = [(-1, 0), (-1, -1), (0, -1), (1, -1)]
-
-fn total_cost(pattern: Pattern, repeat: Repeat, prices: Costs) -> Int {
-  var total = 0
-  places = neighborhood.places_with(repeat)
-  for y in 0..pattern.height {
-    neighborhood.each_in_row_from(pattern, places, y, around => { total += prices.of(around) })
-  }
-
-  total
-}
 
 // A cell beyond the pattern's edges is free, whatever its other bits are.
 fn priced(surround: Surround) -> List<u16> { surround.cells.map(cell => min(cell, outside)) }
@@ -23,14 +13,14 @@ test "a swap's price and effects match starting afresh, all over a block" {
   var pattern = noise(width, height, 100, seed)
   prices = costs.learn(pattern, repeat)
   var surround = Surround(pattern, repeat, left, top, side, side, steps)
-  var cost = total_cost(pattern, repeat, prices)
+  var cost = total_cost(pattern, prices, repeat)
   (first, last) = (max(-step.0, 0), side - 1 - max(step.0, 0))
   for (x, y) in [(first, 1), (last, 1), (9, 9), (first, side - 1), (last, side - 1)] {
     cost += surround.added_cost(x, y, seed, prices)
     surround.swap(x, y, seed)
     pattern.flip(left + x, top + y)
     pattern.flip(left + x + step.0, top + y + step.1)
-    expect cost == total_cost(pattern, repeat, prices)
+    expect cost == total_cost(pattern, prices, repeat)
     expect priced(surround) == priced(Surround(pattern, repeat, left, top, side, side, steps))
   }
 }

@@ -1,4 +1,6 @@
-import ./samples { SmallSide, any_repeat, drawn, noise, pattern_by, repeat_at, tiled }
+import ./samples {
+  SmallSide, Tight, any_repeat, drawn, noise, pattern_by, repeat_at, tiled, total_cost,
+}
 
 const top_left = Dot { x: 0, y: 0 }
 const loose = Limits { tile: 64, max_run: 64, tolerance: 100 }
@@ -10,15 +12,6 @@ fn flipped(pattern: Pattern, dots: [Dot]) -> Pattern {
   var changed = copy pattern
   for dot in dots { changed.flip(dot.x, dot.y) }
   changed
-}
-
-fn total_cost(pattern: Pattern, prices: Costs) -> Int {
-  var total = 0
-  for y in 0..pattern.height {
-    neighborhood.each_in_row(pattern, y, around => { total += prices.of(around) })
-  }
-
-  total
 }
 
 test "a stray dot is moved back into line" {
@@ -71,8 +64,6 @@ test "a run is refused if it's over the limit, or its end is out of sight" {
   expect window.run_fits(cell_at(2, 0), 1, 3) and not window.run_fits(cell_at(2, 0), 1, 2)
   expect not window.run_fits(cell_at(21, 0), 1, 99)
 }
-
-type Tight = Int where 1 <= it <= 9
 
 test "even a reckless search keeps the rules" (
   width: SmallSide,
