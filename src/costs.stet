@@ -34,13 +34,13 @@ pub fn learn(pattern: Pattern, repeat: Repeat? = none) -> Costs {
 pub inline fn Costs.of(self, around: u16) -> Int { @by_neighborhood[around] }
 
 fn count_neighborhoods(pattern: Pattern, repeat: Repeat?) -> List<Int> {
-  far_places = repeat.map(far => neighborhood.places_with(far))
+  with_repeat = repeat.map(used => neighborhood.places_with(used))
   parallel.fold(
     pattern.height,
     16,
     List.filled(neighborhood.count, 0),
     (edit counts, y) => {
-      if far_places is some(places) {
+      if with_repeat is some(places) {
         neighborhood.each_in_row_from(pattern, places, y, around => { counts[around] += 1 })
       } else {
         neighborhood.each_in_row(pattern, y, around => { counts[around] += 1 })

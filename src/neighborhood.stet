@@ -23,8 +23,8 @@ pub const count = 1 << 13
 pub type Neighborhood = u16 where it < count
 
 // Holds three bytes from each of three rows, which is all that the middle byte's dots can see. With
-// a repeat, `far` has each dot's ten other neighbors, and the rows above aren't used.
-pub type Strip { two_above: u32 = 0, above: u32 = 0, own: u32, far: [u16; 8]? = none }
+// a repeat, `at_places` has each dot's ten other neighbors, and the rows above aren't used.
+pub type Strip { two_above: u32 = 0, above: u32 = 0, own: u32, at_places: [u16; 8]? = none }
 
 // Returns the strip around a byte of the last row, with no repeat.
 pub inline fn Strip.new(two_above: [u8], above: [u8], own: [u8], index: Int) -> Strip {
@@ -57,12 +57,12 @@ inline fn Above.row(self, up: Int) -> [u8] {
 pub inline fn Above.strip(self, repeat: Repeat?, own: [u8], index: Size) -> Strip {
   require index <= own.size
 
-  far = repeat else return Strip(@row(2), @row(1), own, index)
-  Strip { own: three_bytes(own, index), far: far_dots(far, self, own[..index]) }
+  used = repeat else return Strip(@row(2), @row(1), own, index)
+  Strip { own: three_bytes(own, index), at_places: dots_at_places(used, self, own[..index]) }
 }
 
 // This is for the byte that follows `left` in its row, so it sees only what a decoder has.
-fn far_dots(repeat: Repeat, above: Above, left: [u8]) -> [u16; 8] {
+fn dots_at_places(repeat: Repeat, above: Above, left: [u8]) -> [u16; 8] {
   var others = [u16(0); 8]
   for place in reverse repeat.places {
     row = if place.down == 0 { left } else { above.row(-place.down) }
@@ -95,7 +95,7 @@ pub inline fn Strip.around(self, dot: Int) -> Neighborhood {
   require 0 <= dot < 8
 
   own = (@own >> (15 - dot)) & 0b111
-  if @far is some(others) { return ((others[dot] & 0x3ff) << 3) | u16(own) }
+  if @at_places is some(others) { return ((others[dot] & 0x3ff) << 3) | u16(own) }
   two_above = (@two_above >> (13 - dot)) & 0b11111
   above = (@above >> (13 - dot)) & 0b11111
   u16((two_above << 8) | (above << 3) | own)

@@ -67,7 +67,7 @@ pub fn pack_with(pattern: Pattern, repeat: Repeat?) -> List<u8> {
   var file = copy (if repeat is none { plain_magic } else { repeat_magic }).bytes
   file.put_be32(u32(pattern.width))
   file.put_be32(u32(pattern.height))
-  if repeat is some(far) { file.extend(encode_repeat(far)) }
+  if repeat is some(used) { file.extend(encode_repeat(used)) }
   file.append(encode_dots(pattern, repeat))
   file.put_be32(crc.crc32(0, file))
 

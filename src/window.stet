@@ -106,8 +106,8 @@ pub fn search(job: Job, pattern: Pattern, origin: Dot, costs: Costs, slack: Int)
       if candidates == 0 { continue }
       for move in moves {
         if candidates & move.partner_bit == 0 { continue }
-        added = if surround is some(far) {
-          far.added_cost(x, y, Int(move.direction), costs)
+        added = if surround is some(around) {
+          around.added_cost(x, y, Int(move.direction), costs)
         } else {
           window.added_cost(at, move, costs)
         }
@@ -119,7 +119,7 @@ pub fn search(job: Job, pattern: Pattern, origin: Dot, costs: Costs, slack: Int)
         if job.mask.is_burned(origin.x + x, origin.y + y) { continue }
         if job.mask.is_burned(origin.x + other_x, origin.y + other_y) { continue }
         if window.try_swap(at, move, allowance, job.limits) {
-          if edit surround is some(far) { far.swap(x, y, Int(move.direction)) }
+          if edit surround is some(around) { around.swap(x, y, Int(move.direction)) }
           flips.flip(x, y)
           flips.flip(other_x, other_y)
           break

@@ -7,7 +7,7 @@ spec fn is_packing_of(file: [u8], pattern: Pattern, repeat: Repeat?) -> Bool {
   start <= end < 1 << 48
     and match repeat {
       none => file[..4] == plain_magic.bytes
-      some(far) => file[..4] == repeat_magic.bytes and stands_for(file[header_size..start], far)
+      some(used) => file[..4] == repeat_magic.bytes and stands_for(file[header_size..start], used)
     }
     and file.load_be32(4) == pattern.width
     and file.load_be32(8) == pattern.height
