@@ -34,14 +34,14 @@ pub fn learn(pattern: Pattern, repeat: Repeat? = none) -> Costs {
 pub inline fn Costs.of(self, around: u16) -> Int { @by_neighborhood[around] }
 
 fn count_neighborhoods(pattern: Pattern, repeat: Repeat?) -> List<Int> {
-  with_repeat = repeat.map(used => neighborhood.places_with(used))
+  with_repeat = repeat.map(used => neighborhood.steps_with(used.places))
   parallel.fold(
     pattern.height,
     16,
     List.filled(neighborhood.count, 0),
     (edit counts, y) => {
-      if with_repeat is some(places) {
-        neighborhood.each_in_row_from(pattern, places, y, around => { counts[around] += 1 })
+      if with_repeat is some(steps) {
+        neighborhood.each_in_row_from(pattern, steps, y, around => { counts[around] += 1 })
       } else {
         neighborhood.each_in_row(pattern, y, around => { counts[around] += 1 })
       }

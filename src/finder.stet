@@ -7,9 +7,9 @@
 import masks
 import math { pi }
 import parallel
-import ./neighborhood { Neighborhood }
+import ./neighborhood { Neighborhood, nearest }
 import ./pattern { Pattern, word_at }
-import ./repeat { Place, Repeat, is_place, place_count, reach }
+import ./repeat { Place, Repeat, Step, place_count, reach }
 
 // The sample has about this many words, however large the pattern is.
 const sample_size = 4096
@@ -29,7 +29,6 @@ pub fn find_repeat(pattern: Pattern) -> Repeat? {
   claim terminates
 
   sample = take_sample(pattern)
-  nearest = neighborhood.places[3..].map(((right, down)) => Place { right, down })
   (_, near_cost) = choose(pattern, sample, nearest)
   first = choose(pattern, sample, nearest + shortlist(pattern, sample))
   second = choose(pattern, sample, nearest + first.0 + speck_list(pattern, sample))
@@ -100,7 +99,7 @@ fn speck_list(pattern: Pattern, sample: [Word]) -> List<Place> {
   var places = List<Place>()
   for place in best_of(scored, speck_list_size) {
     for right in place.right - 1..=place.right + 1 {
-      if is_place(right, place.down) { places.push_unique(Place { right, down: place.down }) }
+      if Place.of(Step { right, down: place.down }) is some(beside) { places.push_unique(beside) }
     }
   }
 
@@ -116,7 +115,7 @@ fn places_in_reach(pattern: Pattern) -> List<Place> {
   across = min(reach, pattern.width - 1)
   for up in 0..=min(reach, pattern.height - 1) {
     for right in -across..=across {
-      if is_place(right, -up) { places.push(Place { right, down: -up }) }
+      if Place.of(Step { right, down: -up }) is some(place) { places.push(place) }
     }
   }
 

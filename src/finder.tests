@@ -17,7 +17,7 @@ test "a slanted repeat is found, at the corners of the reach" {
   (right, tile) = (each(-64, 64), noise(400, 64, 100, 1))
   pattern =
     pattern_by(200, 192, (x, y) => tile.is_burned((x + y / 64 * right).floor_mod(400), y % 64))
-  expect find_repeat(pattern)?.places[0] == Place { right, down: -64 }
+  expect find_repeat(pattern)?.places[0] == Step { right, down: -64 }
 }
 
 test "a screen is predicted, though it never repeats exactly" {
@@ -56,8 +56,8 @@ test "a repeat is found wherever it lies in a blank or a solid pattern" {
 }
 
 test "a single row or column can have a repeat" {
-  expect find_repeat(tiled(900, 1, 61, 1))?.places[0] == Place { right: -61, down: 0 }
-  expect find_repeat(tiled(1, 900, 1, 61))?.places[0] == Place { right: 0, down: -61 }
+  expect find_repeat(tiled(900, 1, 61, 1))?.places[0] == Step { right: -61, down: 0 }
+  expect find_repeat(tiled(1, 900, 1, 61))?.places[0] == Step { right: 0, down: -61 }
 }
 
 test "noise, a blank pattern and a single dot have no repeat" {
@@ -81,7 +81,7 @@ test "a place saves what splitting by it does" (
   pattern = noise(Int(width) + 1, height, darkness, seed)
   sample = take_sample(pattern)
   var groups = Groups(pattern, sample)
-  for place in [Place { right: 3, down: -1 }, Place { right: -9, down: 0 }] {
+  for place in [Step { right: 3, down: -1 }, Step { right: -9, down: 0 }] {
     expected = groups.cost() - groups.saving(pattern, place)
     groups.split(pattern, place)
     expect (groups.cost() - expected).abs() < 1e-6

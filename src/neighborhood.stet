@@ -8,14 +8,20 @@
 part proofs/neighborhood
 
 import ./pattern { Pattern, Side, byte_at, row_is_padded, row_size, word_at }
-import ./repeat { Repeat, reach }
+import ./repeat { Place, Repeat, Step, place_count, reach }
 
-// Where each bit's dot is, as a step right and a step down from the dot itself.
-pub const places: List<(Int, Int)> =
-  [(0, 0), (-1, 0), (-2, 0)] + List.filled_by(10, i => (2 - i % 5, -1 - i / 5))
+// The first three bits are the dot and the two before it, with or without a repeat.
+const own_steps: List<Step> = List.filled_by(3, back => Step { right: -back, down: 0 })
 
-pub fn places_with(repeat: Repeat) -> List<(Int, Int)> {
-  places[..3] + repeat.places.map(place => (place.right, place.down))
+// With no repeat, the other ten are at these places.
+pub const nearest: List<Place> =
+  List.filled_by(place_count, i => Step { right: 2 - i % 5, down: -1 - i / 5 })
+
+// Returns the step from a dot to each bit's dot, given the places of the other ten.
+pub fn steps_with(places: [Place]) -> List<Step> {
+  var steps = copy own_steps
+  for place in places { steps.push(place) }
+  steps
 }
 
 pub const count = 1 << 13
@@ -124,12 +130,12 @@ pub const stretch = 256
 
 // Writes the neighborhoods of a stretch of dots, which may lie beyond the pattern's edges. It's for
 // the search, which unlike a decoder has the whole pattern.
-pub simd fn load_row(pattern: Pattern, from: [(Int, Int)], left: Int, y: Int, edit cells: [u16]) {
-  require from.size <= 16, cells.size <= stretch
+pub simd fn load_row(pattern: Pattern, steps: [Step], left: Int, y: Int, edit cells: [u16]) {
+  require steps.size <= 16, cells.size <= stretch
 
   var lanes = [u16(0); stretch]
-  for bit, (right, down) in from {
-    (row, x) = (pattern.row(y + down), left + right)
+  for bit, step in steps {
+    (row, x) = (pattern.row(y + step.down), left + step.right)
     for index in 0..cells.size.ceil_div(64) {
       word = word_at(row, x + index * 64)
       if word == 0 { continue }
@@ -151,12 +157,12 @@ const lane_bits: [u16; 16] = [
   32_768, 16_384, 8192, 4096, 2048, 1024, 512, 256, 128, 64, 32, 16, 8, 4, 2, 1,
 ]
 
-// Does as `each_in_row` does, with each bit's dot taken from one of these places.
-pub inline fn each_in_row_from(pattern: Pattern, from: [(Int, Int)], y: Int, visit: fn(u16)) {
+// Does as `each_in_row` does, with each bit's dot one of these steps away.
+pub inline fn each_in_row_from(pattern: Pattern, steps: [Step], y: Int, visit: fn(u16)) {
   var cells = [u16(0); stretch]
   for left in 0..pattern.width by stretch {
     size = min(stretch, pattern.width - left)
-    load_row(pattern, from, left, y, edit cells[..size])
+    load_row(pattern, steps, left, y, edit cells[..size])
     for around in cells[..size] { visit(around) }
   }
 }

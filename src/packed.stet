@@ -16,7 +16,7 @@ import ./coder { Decoder, Dots, Encoder, OutOfBytes, Prediction }
 import ./finder
 import ./neighborhood { Above, Strip, is_below, rows_above, strip_at }
 import ./pattern { Pattern, Side, byte_at, row_size }
-import ./repeat { Place, Repeat, is_place, place_count, reach }
+import ./repeat { Place, Repeat, Step, place_count, reach }
 
 pub table Problem | message: Str {
   not_packed      | "it isn't a packed pattern"
@@ -123,11 +123,10 @@ fn decode_repeat(bytes: [u8]) -> Repeat fails Problem {
     if stands_for(bytes, repeat) { succeeds and result == repeat }
   }
 
-  var places = [Place { right: 0, down: -1 }; place_count]
+  var places: [Place; place_count] = [Step { right: 0, down: -1 }; place_count]
   for i in 0..place_count {
-    (right, down) = (Int(bytes[2 * i]) - reach, -Int(bytes[2 * i + 1]))
-    if not is_place(right, down) { fail :damaged }
-    places[i] = Place { right, down }
+    step = Step { right: Int(bytes[2 * i]) - reach, down: -Int(bytes[2 * i + 1]) }
+    places[i] = Place.of(step) else fail :damaged
   }
 
   Repeat { places }

@@ -8,13 +8,13 @@ pub const reach = 64
 
 pub const place_count = 10
 
-// A step right and a step down, from a dot to an earlier one.
-pub data Place { right: Int, down: Int } where is_place(right, down)
+// The way from one dot to another.
+pub data Step { right: Int, down: Int }
+
+// A step to an earlier dot that's in reach. One in the dot's own row is at least a byte back, so
+// eight dots can be looked up at once.
+pub type Place = Step
+  where -reach <= it.right <= reach and -reach <= it.down <= 0 and (it.down < 0 or it.right <= -8)
 
 // The same place may come more than once.
 pub data Repeat { places: [Place; place_count] }
-
-// A place in the dot's own row is at least a byte back, so eight dots can be looked up at once.
-pub fn is_place(right: Int, down: Int) -> Bool {
-  -reach <= right <= reach and -reach <= down <= 0 and (down < 0 or right <= -8)
-}

@@ -4,7 +4,7 @@ import random
 import ./costs { Costs }
 import ./neighborhood
 import ./pattern { Pattern, Side }
-import ./repeat { Place, Repeat, is_place, place_count }
+import ./repeat { Place, Repeat, Step, place_count }
 
 // Generated sides stay small, but cross a few bytes.
 pub type SmallSide = Int where 1 <= it <= 27
@@ -37,10 +37,10 @@ pub fn noise(width: Side, height: Side, darkness: u8, seed: Int) -> Pattern {
 
 // The last place fills the rest.
 pub fn repeat_at(steps: [(Int, Int)]) -> Repeat {
-  var places = [Place { right: 0, down: -1 }; place_count]
+  var places: [Place; place_count] = [Step { right: 0, down: -1 }; place_count]
   for i in 0..place_count {
     (right, down) = steps[min(i, steps.size - 1)]
-    places[i] = Place { right, down }
+    places[i] = Step { right, down }
   }
 
   Repeat { places }
@@ -53,7 +53,7 @@ pub fn any_repeat(seed: Int) -> Repeat {
     span = [2, 10, 64, 100][rng.below(4)]
     right = (rng.below(2 * span + 1) - span).clamp(-64, 64)
     down = (rng.below(span + 3) - span).clamp(-64, 0)
-    if is_place(right, down) { steps.push((right, down)) }
+    if Place.of(Step { right, down }) is not none { steps.push((right, down)) }
   }
 
   repeat_at(steps)
@@ -112,8 +112,8 @@ pub fn total_cost(pattern: Pattern, prices: Costs, repeat: Repeat? = none) -> In
   var total = 0
   for y in 0..pattern.height {
     if repeat is some(used) {
-      places = neighborhood.places_with(used)
-      neighborhood.each_in_row_from(pattern, places, y, around => { total += prices.of(around) })
+      steps = neighborhood.steps_with(used.places)
+      neighborhood.each_in_row_from(pattern, steps, y, around => { total += prices.of(around) })
     } else {
       neighborhood.each_in_row(pattern, y, around => { total += prices.of(around) })
     }

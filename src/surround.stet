@@ -5,7 +5,7 @@
 import ./costs { Costs, outside }
 import ./neighborhood
 import ./pattern { Pattern }
-import ./repeat { Repeat, reach }
+import ./repeat { Repeat, Step, reach }
 
 const stride = neighborhood.stretch
 
@@ -23,26 +23,26 @@ pub fn Surround.new(
   top: Int,
   width: Size,
   height: Size,
-  steps: [(Int, Int)],
+  steps: [Step],
 ) -> Surround {
   require width + 2 * reach <= stride
 
   // A dot only predicts later ones, so there's no need for the rows above.
-  places = neighborhood.places_with(repeat)
+  neighbors = neighborhood.steps_with(repeat.places)
   var cells = List.filled((height + reach) * stride, outside)
   (first, end) = (max(left - reach, 0), min(left + width + reach, pattern.width))
   for y in 0..min(height + reach, pattern.height - top) {
     edit row = cells[cell_at(first - left, y)..][..end - first]
-    neighborhood.load_row(pattern, places, first, top + y, edit row)
+    neighborhood.load_row(pattern, neighbors, first, top + y, edit row)
   }
 
-  Surround { cells, effects: steps.map(step => plan_effects(places, step)) }
+  Surround { cells, effects: steps.map(step => plan_effects(neighbors, step)) }
 }
 
-fn plan_effects(places: [(Int, Int)], step: (Int, Int)) -> List<Effect> {
+fn plan_effects(neighbors: [Step], step: Step) -> List<Effect> {
   var flipped = Map<Int, u16>()
-  for bit, (right, down) in places {
-    for dot in [0, step.1 * stride + step.0] {
+  for bit, Step { right, down } in neighbors {
+    for dot in [0, step.down * stride + step.right] {
       flipped.get_or_insert(dot - down * stride - right, 0) |= u16(1) << bit
     }
   }

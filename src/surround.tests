@@ -1,6 +1,7 @@
 import ./samples { any_repeat, noise, total_cost }
 
-const steps: List<(Int, Int)> = [(-1, 0), (-1, -1), (0, -1), (1, -1)]
+const steps: List<Step> =
+  [(-1, 0), (-1, -1), (0, -1), (1, -1)].map(((right, down)) => Step { right, down })
 
 // A cell beyond the pattern's edges is free, whatever its other bits are.
 fn priced(surround: Surround) -> List<u16> { surround.cells.map(cell => min(cell, outside)) }
@@ -14,12 +15,12 @@ test "a swap's price and effects match starting afresh, all over a block" {
   prices = costs.learn(pattern, repeat)
   var surround = Surround(pattern, repeat, left, top, side, side, steps)
   var cost = total_cost(pattern, prices, repeat)
-  (first, last) = (max(-step.0, 0), side - 1 - max(step.0, 0))
+  (first, last) = (max(-step.right, 0), side - 1 - max(step.right, 0))
   for (x, y) in [(first, 1), (last, 1), (9, 9), (first, side - 1), (last, side - 1)] {
     cost += surround.added_cost(x, y, seed, prices)
     surround.swap(x, y, seed)
     pattern.flip(left + x, top + y)
-    pattern.flip(left + x + step.0, top + y + step.1)
+    pattern.flip(left + x + step.right, top + y + step.down)
     expect cost == total_cost(pattern, prices, repeat)
     expect priced(surround) == priced(Surround(pattern, repeat, left, top, side, side, steps))
   }

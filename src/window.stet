@@ -7,7 +7,7 @@ import ./blur
 import ./costs { Costs, one_bit, outside }
 import ./neighborhood { Strip }
 import ./pattern { Pattern }
-import ./repeat { Repeat }
+import ./repeat { Repeat, Step }
 import ./rules { Limits }
 import ./surround { Surround }
 
@@ -31,14 +31,14 @@ pub data Job { original: read Pattern, mask: read Pattern, limits: Limits, repea
 pub data Dot { x: Int, y: Int }
 
 // A dot swaps with one of four earlier neighbors, which covers every pair of dots that touch.
-table Direction | right: Int | down: Int {
-  left          | -1         | 0
-  up_left       | -1         | -1
-  up            | 0          | -1
-  up_right      | 1          | -1
+table Direction | step: Step {
+  left          | Step { right: -1, down: 0 }
+  up_left       | Step { right: -1, down: -1 }
+  up            | Step { right: 0, down: -1 }
+  up_right      | Step { right: 1, down: -1 }
 }
 
-const steps: List<(Int, Int)> = Direction.all.map(direction => (direction.right, direction.down))
+const steps: List<Step> = Direction.all.map(direction => direction.step)
 
 // The cells that a swap affects are counted from a corner this far before its later dot.
 const corner = 5 * stride + 8
@@ -61,10 +61,10 @@ const moves: List<Move> = Direction.all.map(direction => plan_move(direction))
 
 fn plan_move(direction: Direction) -> Move {
   var flipped = Map<Int, u16>(), partner_bit = u16(0)
-  for bit, (right, down) in neighborhood.places {
-    if (right, down) == (direction.right, direction.down) { partner_bit = u16(1) << bit }
-    for dot in [corner, corner + direction.down * stride + direction.right] {
-      flipped.get_or_insert(dot - down * stride - right, 0) |= u16(1) << bit
+  for bit, step in neighborhood.steps_with(neighborhood.nearest) {
+    if step == direction.step { partner_bit = u16(1) << bit }
+    for dot in [corner, corner + direction.step.down * stride + direction.step.right] {
+      flipped.get_or_insert(dot - step.down * stride - step.right, 0) |= u16(1) << bit
     }
   }
 
@@ -73,7 +73,7 @@ fn plan_move(direction: Direction) -> Move {
     for column in 0..footprint_columns {
       (x, y) = (column - corner % stride, row - corner / stride)
       gained = blur.weight(x) * blur.weight(y)
-      lost = blur.weight(x - direction.right) * blur.weight(y - direction.down)
+      lost = blur.weight(x - direction.step.right) * blur.weight(y - direction.step.down)
       drift[row][column] = i16(gained - lost)
     }
   }
@@ -95,11 +95,12 @@ pub fn search(job: Job, pattern: Pattern, origin: Dot, costs: Costs, slack: Int)
   var flips = Pattern.blank(window.width, window.height)
   tile = job.limits.tile
   by_column = List.filled_by(window.width, x => {
-    partners_where(direction => can_step(origin.x, window.width, tile, x, direction.right))
+    partners_where(direction => can_step(origin.x, window.width, tile, x, direction.step.right))
   })
 
   for y in 0..window.height {
-    in_row = partners_where(direction => can_step(origin.y, window.height, tile, y, direction.down))
+    in_row =
+      partners_where(direction => can_step(origin.y, window.height, tile, y, direction.step.down))
     for x, in_column in by_column {
       at = cell_at(x, y)
       candidates = unlike_neighbors(window.cells[at]) & in_row & in_column
@@ -115,7 +116,7 @@ pub fn search(job: Job, pattern: Pattern, origin: Dot, costs: Costs, slack: Int)
         allowance = slack - added
         if allowance <= -most_drift_credit { continue }
 
-        (other_x, other_y) = (x + move.direction.right, y + move.direction.down)
+        (other_x, other_y) = (x + move.direction.step.right, y + move.direction.step.down)
         if job.mask.is_burned(origin.x + x, origin.y + y) { continue }
         if job.mask.is_burned(origin.x + other_x, origin.y + other_y) { continue }
         if window.try_swap(at, move, allowance, job.limits) {
@@ -214,7 +215,7 @@ inline fn Window.added_cost(self, at: Int, move: Move, costs: Costs) -> Int {
 
 // Makes a swap if it keeps the limits on drift and runs, and its drift costs less than `allowance`.
 simd fn Window.try_swap(edit self, at: Int, move: Move, allowance: Int, limits: Limits) -> Bool {
-  partner = at + move.direction.down * stride + move.direction.right
+  partner = at + move.direction.step.down * stride + move.direction.step.right
   (new_burn, sign) = if @is_burned(at) { (partner, i16(-1)) } else { (at, i16(1)) }
   (largest, added_squares) = drift_after(@drift[at - corner..], move, sign)
   if largest > limits.max_drift() or added_squares >= allowance * drift_per_cost { return false }

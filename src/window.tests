@@ -29,7 +29,7 @@ test "a stray dot is moved back into line" {
 
 test "a stray dot is moved back to where the repeat has it" {
   (tiles, repeat) = (tiled(120, 120, 20, 20), repeat_at([(-20, 0), (0, -20)]))
-  (right, down) = each(steps)
+  Step { right, down } = each(steps)
   var x = 60
   while tiles.is_burned(x, 70) == tiles.is_burned(x + right, 70 + down) { x += 1 }
   stray = flipped(tiles, [Dot { x, y: 70 }, Dot { x: x + right, y: 70 + down }])
@@ -46,7 +46,7 @@ test "a swap's price and effects match starting afresh" (direction: Direction, s
   original = noise(11, 6, 128, seed)
   (prices, move) = (costs.learn(original), moves[Int(direction)])
   for (x, y) in [(1, 1), (5, 3), (9, 1), (9, 5), (1, 5)] {
-    partner = Dot { x: x + direction.right, y: y + direction.down }
+    partner = Dot { x: x + direction.step.right, y: y + direction.step.down }
     if original.is_burned(x, y) == original.is_burned(partner.x, partner.y) { continue }
     swapped = flipped(original, [Dot { x, y }, partner])
 
