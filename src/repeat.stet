@@ -11,6 +11,9 @@ pub const place_count = 10
 // The way from one dot to another.
 pub data Step { right: Int, down: Int }
 
+// Returns how far a step goes, in cells that are laid out in rows of `stride`.
+pub inline fn Step.in_cells(self, stride: Int) -> Int { @down * stride + @right }
+
 // A step to an earlier dot that's in reach. One in the dot's own row is at least a byte back, so
 // eight dots can be looked up at once.
 pub type Place = Step

@@ -5,17 +5,19 @@
 import ./costs { Costs, outside }
 import ./neighborhood
 import ./pattern { Pattern }
-import ./repeat { Repeat, Step, reach }
+import ./repeat { Repeat, reach }
+import ./swap { Direction, Effect }
 
 const stride = neighborhood.stretch
 
-// A swap flips these bits in the cell that's this far on from its later dot's.
-data Effect { offset: Int, bits: u16 }
+// A swap's footprint starts this far before its later dot, and ends a whole reach after it.
+const corner = stride + 1
+const footprint_size = corner + reach * stride + reach + 1
 
-// `effects` has a list for each kind of swap.
-pub type Surround { cells: List<u16>, effects: List<List<Effect>> }
+// `effects` has a list for each direction.
+pub type Surround { cells: List<u16>, effects: List<List<Effect<footprint_size>>> }
 
-// The block's top left dot is at (left, top). Each kind of swap has a step to its earlier dot.
+// The block's top left dot is at (left, top).
 pub fn Surround.new(
   pattern: Pattern,
   repeat: Repeat,
@@ -23,47 +25,32 @@ pub fn Surround.new(
   top: Int,
   width: Size,
   height: Size,
-  steps: [Step],
 ) -> Surround {
   require width + 2 * reach <= stride
 
-  // A dot only predicts later ones, so there's no need for the rows above.
-  neighbors = neighborhood.steps_with(repeat.places)
-  var cells = List.filled((height + reach) * stride, outside)
+  steps = neighborhood.steps_with(repeat.places)
+  var cells = List.filled((1 + height + reach) * stride, outside)
   (first, end) = (max(left - reach, 0), min(left + width + reach, pattern.width))
   for y in 0..min(height + reach, pattern.height - top) {
     edit row = cells[cell_at(first - left, y)..][..end - first]
-    neighborhood.load_row(pattern, neighbors, first, top + y, edit row)
+    neighborhood.load_row(pattern, steps, first, top + y, edit row)
   }
 
-  Surround { cells, effects: steps.map(step => plan_effects(neighbors, step)) }
+  effects = Direction.all.map(direction => {
+    swap.plan_effects<footprint_size>(direction, steps, stride, corner)
+  })
+
+  Surround { cells, effects }
 }
 
-fn plan_effects(neighbors: [Step], step: Step) -> List<Effect> {
-  var flipped = Map<Int, u16>()
-  for bit, Step { right, down } in neighbors {
-    for dot in [0, step.down * stride + step.right] {
-      flipped.get_or_insert(dot - down * stride - right, 0) |= u16(1) << bit
-    }
-  }
+// Counts from the block's top left dot. A dot only predicts later ones, so the one row above the
+// block is never loaded, and is just there for a footprint to start in.
+fn cell_at(x: Int, y: Int) -> Int { (1 + y) * stride + reach + x }
 
-  flipped.map((offset, bits) => Effect { offset, bits })
+pub fn Surround.added_cost(self, x: Int, y: Int, direction: Direction, costs: Costs) -> Int {
+  swap.added_cost(@cells[cell_at(x, y) - corner..], @effects[Int(direction)], costs)
 }
 
-// Takes a place relative to the block's top left dot.
-fn cell_at(x: Int, y: Int) -> Int { y * stride + reach + x }
-
-// Returns how much a swap would add to the cost of coding the pattern.
-pub fn Surround.added_cost(self, x: Int, y: Int, kind: Size, costs: Costs) -> Int {
-  var added = 0
-  for effect in @effects[kind] {
-    cell = @cells[cell_at(x, y) + effect.offset]
-    added +%= costs.of(cell ^ effect.bits) - costs.of(cell)
-  }
-
-  added
-}
-
-pub fn Surround.swap(edit self, x: Int, y: Int, kind: Size) {
-  for effect in @effects[kind] { @cells[cell_at(x, y) + effect.offset] ^= effect.bits }
+pub fn Surround.apply(edit self, x: Int, y: Int, direction: Direction) {
+  swap.apply(edit @cells[cell_at(x, y) - corner..], @effects[Int(direction)])
 }

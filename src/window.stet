@@ -7,9 +7,10 @@ import ./blur
 import ./costs { Costs, one_bit, outside }
 import ./neighborhood { Strip }
 import ./pattern { Pattern }
-import ./repeat { Repeat, Step }
+import ./repeat { Repeat }
 import ./rules { Limits }
 import ./surround { Surround }
+import ./swap { Direction, Effect }
 
 pub const block_side = 128
 
@@ -30,44 +31,25 @@ pub data Job { original: read Pattern, mask: read Pattern, limits: Limits, repea
 
 pub data Dot { x: Int, y: Int }
 
-// A dot swaps with one of four earlier neighbors, which covers every pair of dots that touch.
-table Direction | step: Step {
-  left          | Step { right: -1, down: 0 }
-  up_left       | Step { right: -1, down: -1 }
-  up            | Step { right: 0, down: -1 }
-  up_right      | Step { right: 1, down: -1 }
-}
-
-const steps: List<Step> = Direction.all.map(direction => direction.step)
-
 // The cells that a swap affects are counted from a corner this far before its later dot.
 const corner = 5 * stride + 8
 const footprint_rows = 10
 const footprint_columns = 16
 const footprint_size = footprint_rows * stride
 
-// A swap flips these bits in the neighborhood of one cell.
-data Effect { offset: u16 where it < footprint_size, bits: u16 }
-
 // All that a swap in one direction changes.
 data Move {
   direction: Direction,
   partner_bit: u16,  // The bit of the later dot's neighborhood that holds the other dot.
-  effects: List<Effect>,
+  effects: List<Effect<footprint_size>>,
   drift: [[i16; footprint_columns]; footprint_rows],  // This is for a burn moving to the later dot.
 }
 
 const moves: List<Move> = Direction.all.map(direction => plan_move(direction))
 
 fn plan_move(direction: Direction) -> Move {
-  var flipped = Map<Int, u16>(), partner_bit = u16(0)
-  for bit, step in neighborhood.steps_with(neighborhood.nearest) {
-    if step == direction.step { partner_bit = u16(1) << bit }
-    for dot in [corner, corner + direction.step.down * stride + direction.step.right] {
-      flipped.get_or_insert(dot - step.down * stride - step.right, 0) |= u16(1) << bit
-    }
-  }
-
+  steps = neighborhood.steps_with(neighborhood.nearest)
+  partner = steps.find(direction.step) else panic("a dot's partner is one of its neighbors")
   var drift = [[i16(0); footprint_columns]; footprint_rows]
   for row in 0..footprint_rows {
     for column in 0..footprint_columns {
@@ -78,8 +60,8 @@ fn plan_move(direction: Direction) -> Move {
     }
   }
 
-  effects = flipped.map((offset, bits) => Effect { offset: u16(offset), bits })
-  Move { direction, partner_bit, effects, drift }
+  effects = swap.plan_effects<footprint_size>(direction, steps, stride, corner)
+  Move { direction, partner_bit: u16(1) << partner, effects, drift }
 }
 
 type Window { width: Int, height: Int, cells: List<u16>, drift: List<i16> }
@@ -89,7 +71,7 @@ type Window { width: Int, height: Int, cells: List<u16>, drift: List<i16> }
 pub fn search(job: Job, pattern: Pattern, origin: Dot, costs: Costs, slack: Int) -> Pattern {
   var window = Window(job.original, pattern, origin)
   var surround = job.repeat.map(repeat => {
-    Surround(pattern, repeat, origin.x, origin.y, window.width, window.height, steps)
+    Surround(pattern, repeat, origin.x, origin.y, window.width, window.height)
   })
 
   var flips = Pattern.blank(window.width, window.height)
@@ -107,8 +89,8 @@ pub fn search(job: Job, pattern: Pattern, origin: Dot, costs: Costs, slack: Int)
       if candidates == 0 { continue }
       for move in moves {
         if candidates & move.partner_bit == 0 { continue }
-        added = if surround is some(around) {
-          around.added_cost(x, y, Int(move.direction), costs)
+        added = if surround is some(wider) {
+          wider.added_cost(x, y, move.direction, costs)
         } else {
           window.added_cost(at, move, costs)
         }
@@ -120,7 +102,7 @@ pub fn search(job: Job, pattern: Pattern, origin: Dot, costs: Costs, slack: Int)
         if job.mask.is_burned(origin.x + x, origin.y + y) { continue }
         if job.mask.is_burned(origin.x + other_x, origin.y + other_y) { continue }
         if window.try_swap(at, move, allowance, job.limits) {
-          if edit surround is some(around) { around.swap(x, y, Int(move.direction)) }
+          if edit surround is some(wider) { wider.apply(x, y, move.direction) }
           flips.flip(x, y)
           flips.flip(other_x, other_y)
           break
@@ -151,7 +133,7 @@ fn can_step(block_start: Int, block_size: Int, tile: Int, from: Int, step: Int) 
 // Returns the bits of the neighbors that differ from the dot.
 fn unlike_neighbors(cell: u16) -> u16 { cell ^ (u16(0) -% (cell & 1)) }
 
-// Takes a place relative to the block's top left dot.
+// Counts from the block's top left dot.
 fn cell_at(x: Int, y: Int) -> Int { (margin + y) * stride + margin + x }
 
 fn Window.new(original: Pattern, pattern: Pattern, origin: Dot) -> Window {
@@ -203,19 +185,12 @@ simd fn load_drift(
 
 // Returns how much a swap would add to the cost of coding the pattern.
 inline fn Window.added_cost(self, at: Int, move: Move, costs: Costs) -> Int {
-  nearby = @cells[at - corner..][..footprint_size]
-  var added = 0
-  for effect in move.effects {
-    cell = nearby[effect.offset]
-    added +%= costs.of(cell ^ effect.bits) - costs.of(cell)
-  }
-
-  added
+  swap.added_cost(@cells[at - corner..], move.effects, costs)
 }
 
 // Makes a swap if it keeps the limits on drift and runs, and its drift costs less than `allowance`.
 simd fn Window.try_swap(edit self, at: Int, move: Move, allowance: Int, limits: Limits) -> Bool {
-  partner = at + move.direction.step.down * stride + move.direction.step.right
+  partner = at + move.direction.step.in_cells(stride)
   (new_burn, sign) = if @is_burned(at) { (partner, i16(-1)) } else { (at, i16(1)) }
   (largest, added_squares) = drift_after(@drift[at - corner..], move, sign)
   if largest > limits.max_drift() or added_squares >= allowance * drift_per_cost { return false }
@@ -260,8 +235,7 @@ inline fn drift_after(nearby: [i16], move: Move, sign: i16) -> (Int, Int) {
 fn Window.is_burned(self, at: Int) -> Bool { @cells[at] & 1 == 1 }
 
 fn Window.flip_cells(edit self, at: Int, move: Move) {
-  edit nearby = @cells[at - corner..][..footprint_size]
-  for effect in move.effects { nearby[effect.offset] ^= effect.bits }
+  swap.apply(edit @cells[at - corner..], move.effects)
 }
 
 // Returns true if the run through a burn is within the limit, and ends inside the margin.

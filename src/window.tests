@@ -1,3 +1,4 @@
+import ./repeat { Step }
 import ./samples {
   SmallSide, Tight, any_repeat, drawn, noise, pattern_by, repeat_at, tiled, total_cost,
 }
@@ -29,7 +30,7 @@ test "a stray dot is moved back into line" {
 
 test "a stray dot is moved back to where the repeat has it" {
   (tiles, repeat) = (tiled(120, 120, 20, 20), repeat_at([(-20, 0), (0, -20)]))
-  Step { right, down } = each(steps)
+  Step { right, down } = each(Direction.all).step
   var x = 60
   while tiles.is_burned(x, 70) == tiles.is_burned(x + right, 70 + down) { x += 1 }
   stray = flipped(tiles, [Dot { x, y: 70 }, Dot { x: x + right, y: 70 + down }])
