@@ -2,8 +2,9 @@
 //
 // Every place in reach is scored by how closely the dots there follow the sampled ones. The best go
 // on a shortlist, from which the repeat takes one at a time, each for what it adds to those before.
-// Bold shapes can fill that list with places of their own, so a second one goes by specks alone.
-// These are only estimates, and the real size is measured afterward.
+// That's done twice, first by all the dots and then by specks alone, since bold shapes can fill the
+// first shortlist with places of their own. These are only estimates, and the real size is measured
+// afterward.
 import masks
 import math { pi }
 import parallel
@@ -14,12 +15,22 @@ import ./repeat { Place, Repeat, Step, place_count, reach }
 // The sample has about this many words, however large the pattern is.
 const sample_size = 4096
 const band_height = 16
-const shortlist_size = 200
-const speck_list_size = 40
 
-// A repeat has to cost less than this share of what the nearest dots do, or the repeat that it
-// would replace. Even in a pattern with no repeat, the best of so many places save a percent or so.
-const most_cost = 0.97
+// A repeat has to cost less than this share of what the nearest dots do. Even in a pattern with no
+// repeat, the best of so many places save a percent or so.
+const most_share_of_plain = 0.97
+
+// The choice by specks has to cost less than this share of the choice by dots, to replace it.
+const most_share_of_by_dots = 0.97
+
+// What the places are scored by, and how many go on that shortlist.
+table Clue | shortlist_size: Size {
+  dots     | 200
+  specks   | 40
+}
+
+// Some places, and what the sample costs if it's predicted from them.
+data Choice { places: List<Place>, cost: F64 }
 
 // Up to 64 dots of a row, starting at (x, y). `inside` marks those that are within the pattern.
 data Word { x: Size, y: Size, dots: u64, inside: u64 }
@@ -29,15 +40,16 @@ pub fn find_repeat(pattern: Pattern) -> Repeat? {
   claim terminates
 
   sample = take_sample(pattern)
-  (_, near_cost) = choose(pattern, sample, nearest)
-  first = choose(pattern, sample, nearest + shortlist(pattern, sample))
-  second = choose(pattern, sample, nearest + first.0 + speck_list(pattern, sample))
-  (chosen, cost) = if second.1 < most_cost * first.1 { second } else { first }
-  if cost >= most_cost * near_cost { return none }
+  plain = choose(pattern, sample, nearest)
+  by_dots = choose(pattern, sample, nearest + shortlist(pattern, sample, :dots))
+  speck_places = with_those_beside(shortlist(pattern, sample, :specks))
+  by_specks = choose(pattern, sample, nearest + by_dots.places + speck_places)
+  best = if by_specks.cost < most_share_of_by_dots * by_dots.cost { by_specks } else { by_dots }
+  if best.cost >= most_share_of_plain * plain.cost { return none }
 
   // A place that comes again changes no prediction.
-  var places = [try chosen.first(); place_count]
-  for i, place in chosen { places[i] = place }
+  var places = [try best.places.first(); place_count]
+  for i, place in best.places { places[i] = place }
   Repeat { places }
 }
 
@@ -82,32 +94,33 @@ inline fn Word.seen_at(self, pattern: Pattern, place: Place) -> u64 {
   word_at(pattern.row(@y + place.down), @x + place.right) & @inside
 }
 
-fn shortlist(pattern: Pattern, sample: [Word]) -> List<Place> {
+// Returns the places that score the most, with the best first.
+fn shortlist(pattern: Pattern, sample: [Word], clue: Clue) -> List<Place> {
   claim terminates
 
-  scored =
-    parallel.map(places_in_reach(pattern), place => (likeness(pattern, sample, place), place))
-  best_of(scored, shortlist_size)
+  scored = parallel.map(places_in_reach(pattern), place => {
+    score = match clue {
+      :dots => likeness(pattern, sample, place)
+      :specks => shared_specks(pattern, sample, place)
+    }
+
+    (score, place)
+  })
+
+  ranked = scored.sorted_by(((score, _)) => -score)
+  ranked.first_items(clue.shortlist_size).map(((_, place)) => place)
 }
 
-// Each place comes with those beside it, which tell whether the shade there is the same as here.
-fn speck_list(pattern: Pattern, sample: [Word]) -> List<Place> {
-  claim terminates
-
-  scored =
-    parallel.map(places_in_reach(pattern), place => (shared_specks(pattern, sample, place), place))
-  var places = List<Place>()
-  for place in best_of(scored, speck_list_size) {
+// The dots beside a place tell whether the shade there is the same as here, which specks don't.
+fn with_those_beside(places: [Place]) -> List<Place> {
+  var widened = List<Place>()
+  for place in places {
     for right in place.right - 1..=place.right + 1 {
-      if Place.of(Step { right, down: place.down }) is some(beside) { places.push_unique(beside) }
+      if Place.of(Step { right, down: place.down }) is some(beside) { widened.push_unique(beside) }
     }
   }
 
-  places
-}
-
-fn best_of(scored: [(F64, Place)], count: Size) -> List<Place> {
-  scored.sorted_by(((score, _)) => -score).first_items(count).map(((_, place)) => place)
+  widened
 }
 
 fn places_in_reach(pattern: Pattern) -> List<Place> {
@@ -157,8 +170,8 @@ inline fn specks(dots: u64, inside: u64) -> u64 {
   (dots ^ (dots >> 1)) & (dots ^ (dots <<% 1)) & (inside >> 1) & (inside <<% 1)
 }
 
-// Returns the places that it's worth taking from the candidates, and what the sample then costs.
-fn choose(pattern: Pattern, sample: [Word], candidates: [Place]) -> (List<Place>, F64) {
+// Takes each of the candidates that's worth taking, until a repeat is full.
+fn choose(pattern: Pattern, sample: [Word], candidates: [Place]) -> Choice {
   var chosen = List<Place>()
   var groups = Groups(pattern, sample)
   for _ in 0..place_count {
@@ -167,7 +180,7 @@ fn choose(pattern: Pattern, sample: [Word], candidates: [Place]) -> (List<Place>
     chosen.push(place)
   }
 
-  (chosen, groups.cost())
+  Choice { places: chosen, cost: groups.cost() }
 }
 
 // A word, and the neighborhood so far of the dot at each of its bits, from the lowest.
