@@ -8,15 +8,15 @@ import sys
 import time
 
 sys.path.insert(0, os.path.join(os.path.dirname(__file__), "..", "test"))
-from check import read, run
 from fades import bayer, bold, checked_jeans, checks, fade, filling_jeans, on_blank_jeans
 from fades import random_tile, save, screen
+from helpers.program import read, run
 
 
 def seconds(arguments):
-    start = time.monotonic()
+    began = time.monotonic()
     run(arguments)
-    return time.monotonic() - start
+    return time.monotonic() - began
 
 
 grainy = fade(screen(15), grain=0.2)

@@ -6,22 +6,12 @@ import sys
 import zlib
 
 WEIGHTS = [1, 2, 3, 4, 5, 4, 3, 2, 1]
-
-
-def run(arguments):
-    """Runs the built program, and returns what it wrote to standard output."""
-    command = [os.environ["PROGRAM"], *arguments.split()]
-    return subprocess.run(command, check=True, stdout=subprocess.PIPE).stdout
+SMALL_PATTERN = "P1 8 2 01000001 01000010"
 
 
 def make_sample():
     script = os.path.join(os.path.dirname(__file__), "..", "examples", "sample.py")
     subprocess.run([sys.executable, script, "jeans.pbm", "lettering.pbm"], check=True)
-
-
-def read(path):
-    with open(path, "rb") as file:
-        return file.read()
 
 
 def parse_pbm(contents):

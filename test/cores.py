@@ -3,14 +3,15 @@
 every parallel loop on one core."""
 import os
 
-from check import make_sample, read, run
+from check import make_sample
 from fades import fade, save, screen
+from helpers.program import printed, read, run
 
 
 def outputs(cores, options):
     os.environ["STET_CORES"] = str(cores)
     run(f"shrink {options} -o jeans.dbp --preview jeans.png")
-    return read("jeans.dbp"), read("jeans.png"), run(f"pack {options.split()[0]} -o /dev/stdout")
+    return read("jeans.dbp"), read("jeans.png"), printed(f"pack {options.split()[0]}")
 
 
 # The sample has 56 blocks. Tiles of 7 straddle them, and loose limits leave the most swaps open.

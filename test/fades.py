@@ -57,9 +57,11 @@ def bold(is_dark, threshold, width=WIDTH, height=HEIGHT):
 
 
 def save(path, rows, width=WIDTH):
+    """Returns the path."""
     with open(path, "wb") as file:
         file.write(b"P4\n%d %d\n" % (width, len(rows)))
         file.writelines(row.to_bytes(width // 8, "big") for row in rows)
+    return path
 
 
 def filling_jeans(rows):

@@ -2,27 +2,23 @@
 """Pairs each kind of output with each that can't be written, with real links, pipes and devices."""
 import itertools
 import os
-import subprocess
 import tempfile
 from pathlib import Path
 
-from check import read, run
+from check import SMALL_PATTERN
+from helpers.program import all_files, finish, read, run, start
 
 SHRINK = "shrink in.pbm --max-run 4"
 
 
-def shrink(out, preview, stdout="sent/1"):
+def shrink(exit_code, out, preview, stdout="sent/1"):
     """Descriptor 3 goes to a regular file, and descriptor 4 to a pipe whose reader has gone."""
     closed, pipe = os.pipe()
     os.close(closed)
-    line = f'"$PROGRAM" {SHRINK} -o {out} --preview {preview} 3> sent/3 4>&{pipe} >{stdout}'
-    ran = subprocess.run(["bash", "-c", line], pass_fds=[pipe], capture_output=True, timeout=60)
+    arguments = f"{SHRINK} -o {out} --preview {preview} 3> sent/3 4>&{pipe} >{stdout}"
+    ran = run(arguments, exit_code, timeout=60, pass_fds=[pipe])
     os.close(pipe)
     return ran
-
-
-def all_files():
-    return {path: path.is_file() and read(path) for path in [*kept.iterdir(), *shared.iterdir()]}
 
 
 def start_afresh():
@@ -35,12 +31,12 @@ def start_afresh():
 
 def expect_no_change(*arguments):
     start_afresh()
-    before = all_files()
-    ran = shrink(*arguments)
-    assert ran.returncode == 3 and all_files() == before, ran
+    before = all_files(kept, shared)
+    ran = shrink(3, *arguments)
+    assert all_files(kept, shared) == before, ran
 
 
-Path("in.pbm").write_text("P1 8 2 01000001 01000010")
+Path("in.pbm").write_text(SMALL_PATTERN)
 run(f"{SHRINK} -o in.dbp --preview in.png")
 for folder in ["kept", "sent"]:
     os.mkdir(folder)
@@ -68,15 +64,15 @@ with tempfile.TemporaryDirectory(dir="/dev/shm" if os.access("/dev/shm", os.W_OK
     for out, preview in itertools.product(outputs, outputs):
         if outputs[out] != outputs[preview]:
             start_afresh()
-            ran = shrink(out, preview)
-            assert ran.returncode == 0 and ran.stderr.startswith(b"pattern "), ran
+            ran = shrink(0, out, preview)
+            assert ran.stderr.startswith("pattern "), ran
             assert (read(outputs[out]), read(outputs[preview])) == (read("in.dbp"), read("in.png"))
 
 # Runs at once may mix their outputs, but each file is whole, and none is left beside them.
 os.mkdir("busy")
-command = [os.environ["PROGRAM"], *f"{SHRINK} -o busy/in.dbp".split()]
 for _ in range(10):
-    runs = [subprocess.Popen(command, stderr=subprocess.DEVNULL) for _ in range(4)]
-    assert [one.wait() for one in runs] == [0] * 4
+    runs = [start(f"{SHRINK} -o busy/in.dbp") for _ in range(4)]
+    for process in runs:
+        finish(process)
     expected = {name: read(name) for name in ["in.dbp", "in.png"]}
     assert {name: read(f"busy/{name}") for name in os.listdir("busy")} == expected

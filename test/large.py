@@ -2,7 +2,8 @@
 """Shrinks 96 million dots, which is a whole pair of jeans at 300 dots to the inch."""
 import os
 
-from check import expect_rules, make_sample, parse_pbm, read, run
+from check import expect_rules, make_sample, parse_pbm
+from helpers.program import printed, read, run
 
 ACROSS, DOWN = 10, 12
 
@@ -21,5 +22,5 @@ run("pack jeans.pbm -o exact.dbp")
 run("shrink jeans.pbm --protect lettering.pbm --max-run 4 -o jeans.dbp --preview jeans.png")
 assert os.path.getsize("jeans.dbp") < 0.7 * os.path.getsize("exact.dbp")
 
-width, nudged = parse_pbm(run("unpack jeans.dbp -o /dev/stdout"))
+width, nudged = parse_pbm(printed("unpack jeans.dbp"))
 expect_rules(width, original, nudged, mask, 4)

@@ -2,10 +2,10 @@
 """Gives each choice of a command's files as pipes, as a shell's <(...) and >(...) do."""
 import itertools
 import os
-import subprocess
 from pathlib import Path
 
-from check import read, run
+from check import SMALL_PATTERN
+from helpers.program import read, run
 
 
 def expect_same_through_pipes(command, inputs, outputs):
@@ -19,13 +19,11 @@ def expect_same_through_pipes(command, inputs, outputs):
             os.remove(name)
 
         # Each cat inherits the captured standard error, so this waits for them too.
-        line = '"$PROGRAM" ' + command.format(*files)
-        ran = subprocess.run(["bash", "-c", line], stderr=subprocess.PIPE)
-        assert ran.returncode == 0, ran
-        assert [read(name) for name in outputs] == expected, line
+        ran = run(command.format(*files))
+        assert [read(name) for name in outputs] == expected, ran
 
 
-Path("in.pbm").write_text("P1 8 2 01000001 01000010")
+Path("in.pbm").write_text(SMALL_PATTERN)
 Path("mask.pbm").write_text("P1 8 2 11000000 11000000")
 expect_same_through_pipes("pack {} -o {}", ["in.pbm"], ["in.dbp"])
 expect_same_through_pipes("unpack {} -o {}", ["in.dbp"], ["out.pbm"])

@@ -2,17 +2,9 @@
 """Checks what a repeat has to save, and that --plain still writes what it did before repeats."""
 import hashlib
 
-from check import decode, expect_rules, parse_pbm, read, run
+from check import decode, expect_rules, parse_pbm
 from fades import HEIGHT, WIDTH, bayer, fade, on_blank_jeans, random_tile, save, screen
-
-
-def expect_a_quarter(rows, width=WIDTH):
-    save("fade.pbm", rows, width)
-    plain = run("pack fade.pbm --plain -o /dev/stdout")
-    run("pack fade.pbm -o fade.dbp")
-    assert plain[:4] == b"DBP1" and read("fade.dbp")[:4] == b"DBP2"
-    assert len(read("fade.dbp")) * 4 <= len(plain)
-    assert run("unpack fade.dbp -o /dev/stdout") == read("fade.pbm")
+from helpers.program import expect_share, printed, read, run
 
 
 def digest(path):
@@ -22,21 +14,21 @@ def digest(path):
 dithered, tiled = fade(bayer), fade(random_tile())
 screened = [fade(screen(15)), fade(screen(45))]
 
-# The sizes are those of README.md's table, and may grow by 2% at most.
+# The sizes are those in NOTES.md, and may grow by 2% at most.
 for rows, size in zip([dithered, *screened, tiled], [1355, 3620, 2887, 11_300]):
-    expect_a_quarter(rows)
-    assert len(read("fade.dbp")) <= 1.02 * size
-assert decode(read("fade.dbp")) == (WIDTH, tiled)
+    packed = expect_share(1 / 4, save("fade.pbm", rows))
+    assert len(packed) <= 1.02 * size
+assert decode(packed) == (WIDTH, tiled)
 
 for left, top in [(0, 0), (7000, 10_600), (1237, 4321)]:
-    expect_a_quarter(on_blank_jeans(tiled, left, top), 8000)
+    expect_share(1 / 4, save("jeans.pbm", on_blank_jeans(tiled, left, top), 8000))
 
 grainy = fade(screen(15), grain=0.2)
 save("grainy.pbm", grainy)
 run("shrink grainy.pbm --max-run 6 -o grainy.dbp --preview grainy.png")
-assert len(read("grainy.dbp")) <= 0.95 * len(run("pack grainy.pbm -o /dev/stdout"))
+assert len(read("grainy.dbp")) <= 0.95 * len(printed("pack grainy.pbm"))
 width, nudged = decode(read("grainy.dbp"))
-assert parse_pbm(run("unpack grainy.dbp -o /dev/stdout")) == (width, nudged)
+assert parse_pbm(printed("unpack grainy.dbp")) == (width, nudged)
 expect_rules(width, grainy, nudged, [0] * HEIGHT, 6)
 
 # The digests are of the files that the program wrote before it knew of repeats.
@@ -46,4 +38,4 @@ run("shrink bayer.pbm --max-run 6 --plain -o bayer.dbp --preview bayer.png")
 assert len(read("bayer.dbp")) == 28_852
 assert digest("exact.dbp") == "4a54407e88c370a8"
 assert (digest("bayer.dbp"), digest("bayer.png")) == ("12663900e9298dfa", "acef41abac5a159b")
-assert run("unpack exact.dbp -o /dev/stdout") == read("bayer.pbm")
+assert printed("unpack exact.dbp") == read("bayer.pbm")

@@ -3,19 +3,20 @@
 import struct
 import zlib
 
-from check import decode, expect_rules, make_sample, parse_pbm, read, run
+from check import decode, expect_rules, make_sample, parse_pbm
+from helpers.program import printed, read, run
 
 make_sample()
 run("pack jeans.pbm -o exact.dbp")
-assert run("unpack exact.dbp -o /dev/stdout") == read("jeans.pbm")
+assert printed("unpack exact.dbp") == read("jeans.pbm")
 
 shrink = "shrink jeans.pbm --protect lettering.pbm --max-run 3 --preview jeans.png"
 run(f"{shrink} -o jeans.dbp")
 assert len(read("jeans.dbp")) < 0.7 * len(read("exact.dbp"))
-assert run(f"{shrink} -o /dev/stdout") == read("jeans.dbp")
+assert printed(shrink) == read("jeans.dbp")
 
 width, nudged = decode(read("jeans.dbp"))
-assert parse_pbm(run("unpack jeans.dbp -o /dev/stdout")) == (width, nudged)
+assert parse_pbm(printed("unpack jeans.dbp")) == (width, nudged)
 expect_rules(width, parse_pbm(read("jeans.pbm"))[1], nudged, parse_pbm(read("lettering.pbm"))[1], 3)
 
 chunks, rest = {}, read("jeans.png")[8:]
