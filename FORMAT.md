@@ -1,7 +1,7 @@
 # The packed format
 
 A packed file is either plain or uses a repeat. Its numbers are unsigned and big-endian. `decode` in
-test/check.py is a whole loader for both kinds.
+test/loader.py is a whole loader for both kinds.
 
 | Bytes | What they hold |
 |-|-|

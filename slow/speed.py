@@ -8,9 +8,11 @@ import sys
 import time
 
 sys.path.insert(0, os.path.join(os.path.dirname(__file__), "..", "test"))
-from fades import bayer, bold, checked_jeans, checks, fade, filling_jeans, on_blank_jeans
-from fades import random_tile, save, screen
+from helpers.artwork import bold, checks, fade
+from helpers.jeans import checked_jeans, filling_jeans, on_blank_jeans
+from helpers.pbm import save
 from helpers.program import read, run
+from helpers.thresholds import bayer, random_tile, screen
 
 
 def seconds(arguments):

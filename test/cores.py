@@ -3,9 +3,10 @@
 every parallel loop on one core."""
 import os
 
-from check import make_sample
-from fades import fade, save, screen
+from helpers.artwork import fade
+from helpers.pbm import make_sample, save
 from helpers.program import printed, read, run
+from helpers.thresholds import screen
 
 
 def outputs(cores, options):

@@ -5,7 +5,7 @@ import os
 import tempfile
 from pathlib import Path
 
-from check import SMALL_PATTERN
+from helpers.pbm import SMALL_PATTERN
 from helpers.program import all_files, finish, read, run, start
 
 SHRINK = "shrink in.pbm --max-run 4"

@@ -2,8 +2,9 @@
 """Shrinks 96 million dots, which is a whole pair of jeans at 300 dots to the inch."""
 import os
 
-from check import expect_rules, make_sample, parse_pbm
+from helpers.pbm import make_sample, parse_pbm
 from helpers.program import printed, read, run
+from helpers.rules import expect_rules
 
 ACROSS, DOWN = 10, 12
 

@@ -1,8 +1,11 @@
 #!/usr/bin/env python3
 """Shrinks 96 million screened dots, which are nudged toward their repeat."""
-from check import expect_rules, parse_pbm
-from fades import fade, filling_jeans, save, screen
+from helpers.artwork import fade
+from helpers.jeans import filling_jeans
+from helpers.pbm import parse_pbm, save
 from helpers.program import printed, read, run
+from helpers.rules import expect_rules
+from helpers.thresholds import screen
 
 original = filling_jeans(fade(screen(15), grain=0.2))
 mask = [(1 << 4000) - 1 if y % 1000 < 100 else 0 for y in range(len(original))]

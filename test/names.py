@@ -6,7 +6,7 @@ import subprocess
 import tempfile
 from pathlib import Path
 
-from check import SMALL_PATTERN
+from helpers.pbm import SMALL_PATTERN
 from helpers.program import expect_refusal, printed, read, run
 
 

@@ -4,7 +4,7 @@ import itertools
 import os
 from pathlib import Path
 
-from check import SMALL_PATTERN
+from helpers.pbm import SMALL_PATTERN
 from helpers.program import read, run
 
 

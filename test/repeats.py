@@ -2,9 +2,13 @@
 """Checks what a repeat has to save, and that --plain still writes what it did before repeats."""
 import hashlib
 
-from check import decode, expect_rules, parse_pbm
-from fades import HEIGHT, WIDTH, bayer, fade, on_blank_jeans, random_tile, save, screen
+from helpers.artwork import HEIGHT, WIDTH, fade
+from helpers.jeans import on_blank_jeans
+from helpers.pbm import parse_pbm, save
 from helpers.program import expect_share, printed, read, run
+from helpers.rules import expect_rules
+from helpers.thresholds import bayer, random_tile, screen
+from loader import decode
 
 
 def digest(path):

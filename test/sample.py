@@ -3,8 +3,10 @@
 import struct
 import zlib
 
-from check import decode, expect_rules, make_sample, parse_pbm
+from helpers.pbm import make_sample, parse_pbm
 from helpers.program import printed, read, run
+from helpers.rules import expect_rules
+from loader import decode
 
 make_sample()
 run("pack jeans.pbm -o exact.dbp")

@@ -1,7 +1,10 @@
 #!/usr/bin/env python3
 """Checks that the repeat is found under bold light and dark shapes."""
-from fades import bold, checked_jeans, checks, discs, on_blank_jeans, random_tile, save
+from helpers.artwork import bold, checks, discs
+from helpers.jeans import checked_jeans, on_blank_jeans
+from helpers.pbm import save
 from helpers.program import expect_share, run
+from helpers.thresholds import random_tile
 
 for tile in map(random_tile, [64, 48, 32]):
     for side in [200, 100, 50]:
