@@ -58,11 +58,11 @@ Rules 1 to 4 hold for both kinds of file.
 ### Names
 - The ending starts at the last full stop in the file's own name, unless that starts the name.
 - Nothing is named after a folder, which is a bad input or output as usual.
-- No output can be an input or the other output, whoever named it. That's refused before anything is
-  written, unless only the disk makes two new names one, as by ignoring case. Then it's refused
-  after the preview is written.
-- Under a name that they make, `pack` and `shrink` refuse a file that they can't read, even an empty
-  one. A folder there is a bad output, and a bad input is reported before either.
+- The two outputs can't be one file, whoever named them. That's refused before anything is written,
+  unless only the disk makes two new names one, as by ignoring case. Then it's refused after the
+  preview is written.
+- Under a name that `pack` or `shrink` makes, even an empty file is refused if it can't be read. A
+  folder there is a bad output, and a bad input is reported before either.
 - A preview has to start exactly as ours do, up to the end of its palette, apart from its height. So
   one that's damaged there, or that an editor has saved in another layout, is kept.
 

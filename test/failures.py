@@ -42,6 +42,7 @@ for folder in ["kept", "sent"]:
     os.mkdir(folder)
 os.symlink("kept/target", "link")
 os.symlink("/dev/stdout", "to-stdout")
+os.symlink("/dev/null", "to-null")
 
 # Files in /dev/shm are saved like any others, though they're under /dev.
 with tempfile.TemporaryDirectory(dir="/dev/shm" if os.access("/dev/shm", os.W_OK) else ".") as name:
@@ -53,7 +54,8 @@ with tempfile.TemporaryDirectory(dir="/dev/shm" if os.access("/dev/shm", os.W_OK
     streams = {"/dev/stdout": "sent/1", "to-stdout": "sent/1", "/dev/fd/3": "sent/3"}
     outputs = files | streams
 
-    for good, bad in itertools.product(outputs, ["missing/x", "kept", "/dev/full", "/dev/fd/4"]):
+    unwritable = ["missing/x", "kept", "/dev/full", "/dev/fd/4", "to-null"]
+    for good, bad in itertools.product(outputs, unwritable):
         for pair in [(good, bad), (bad, good)]:
             expect_no_change(*pair)
 
